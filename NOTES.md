@@ -1,0 +1,14 @@
+# Notes
+
+## Open questions about the spec
+- **What does a fetch budget count?** It's taken to be the requests for one page, and not the rows. There's no budget unless the user sets one.
+- **Must cursors resist forgery?** The spec doesn't ask for that, so a token is neither signed nor secret.
+- **What if the filter's answer for an item changes during a walk?** The item is judged once, as it is when the walk fetches it.
+
+## Rules that must always hold
+1. A walk in one direction never misses a matching item that stays present and keeps its key, whatever else comes and goes, including the cursor's own item.
+2. A walk in one direction never shows such an item twice.
+3. If the source doesn't change, the joined pages are everything, sorted and filtered, whichever way I walk.
+4. A page is never too long, and it's short only if the source ran out or my budget did.
+5. A page never takes more fetches than my budget, and resuming a page that was cut short loses nothing.
+6. A cursor that I turn into text comes back as the same cursor.
