@@ -3,4 +3,4 @@
 
 pub module
 
-part order
+part order, request

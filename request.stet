@@ -1,0 +1,57 @@
+// What the package asks of a source.
+
+part of keyset
+
+// Forward follows the sort order, and backward goes against it.
+pub type Direction = forward | backward
+
+pub fn Direction.opposite(self) -> Direction {
+  match self {
+    :forward => :backward
+    :backward => :forward
+  }
+}
+
+// Whether a walk in this direction comes to a strictly before b.
+pub fn Direction.meets_first<K: SortKey>(self, a: K, b: K) -> Bool {
+  match self {
+    :forward => a.precedes(b)
+    :backward => b.precedes(a)
+  }
+}
+
+// Where a range begins. No item needs to have the key.
+pub type Bound<K: SortKey> = unbounded | including(K) | excluding(K)
+
+// Asks for the first `limit` rows that a walk in `direction` comes to, starting from `bound`, in
+// the order that it comes to them. So a backward request wants its rows in reverse sort order. An
+// answer with fewer than `limit` rows means that there are no more.
+pub data Request<K: SortKey> { direction: Direction, bound: Bound<K>, limit: Int } where limit >= 1
+
+// Whether a key is in the requested range, leaving the limit aside.
+pub fn Request.covers(self, key: K) -> Bool {
+  match @bound {
+    :unbounded => true
+    :including(first) => not @direction.meets_first(key, first)
+    :excluding(passed) => @direction.meets_first(passed, key)
+  }
+}
+
+// Answers the request from a list that's sorted by key. It searches by halves, so it can't tell if
+// the list isn't sorted.
+pub fn Request.select<K: SortKey, Item: Copy>(
+  self,
+  sorted: [Item],
+  key_of: fn(Item) -> K,
+) -> List<Item> {
+  match @direction {
+    :forward => {
+      start = sorted.partition_point(item => not @covers(key_of(item)))
+      copy sorted[start..].first_items(@limit)
+    }
+    :backward => {
+      end = sorted.partition_point(item => @covers(key_of(item)))
+      sorted[..end].last_items(@limit).reversed()
+    }
+  }
+}
