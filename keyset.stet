@@ -3,4 +3,4 @@
 
 pub module
 
-part order, request
+part order, request, cursor, pager, scan

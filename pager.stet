@@ -1,0 +1,28 @@
+// The settings for paging through one listing.
+
+part of keyset
+
+pub type Count = Size where it >= 1
+
+// A pager holds no position, so one can serve any number of walks.
+pub type Pager<Item: Owned, K: SortKey> { key_of: fn(Item) -> K, page_size: Count }
+
+pub fn Pager.new(take key_of: fn(Item) -> K, page_size: Count) -> Pager<Item, K> {
+  Pager { key_of, page_size }
+}
+
+// Returns the page that lies next to a cursor, calling `fetch` for its rows. To make the requests
+// yourself, use `scan`.
+pub fn Pager.page<Item: Owned, K: SortKey, E>(
+  self,
+  direction: Direction,
+  cursor: Cursor<K>,
+  fetch: fn(Request<K>) -> List<Item> fails E,
+) -> Page<Item, K> fails E {
+  var scan = @scan(direction, cursor)
+  while scan.request() is some(request) { scan.supply(fetch(request)) }
+  scan.finish()
+}
+
+// The row beyond a full page shows whether there's another page.
+fn Pager.rows_per_fetch(self) -> Int { @page_size + 1 }
