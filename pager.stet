@@ -18,7 +18,7 @@ pub fn Pager.page<Item: Owned, K: SortKey, E>(
   direction: Direction,
   cursor: Cursor<K>,
   fetch: fn(Request<K>) -> List<Item> fails E,
-) -> Page<Item, K> fails E {
+) -> Page<Item, K> fails E | BadAnswer {
   var scan = @scan(direction, cursor)
   while scan.request() is some(request) { scan.supply(fetch(request)) }
   scan.finish()

@@ -37,6 +37,34 @@ pub fn Request.covers(self, key: K) -> Bool {
   }
 }
 
+// An answer that can't be right, with the position of its first bad row. Paging on from it could
+// skip or repeat items.
+pub type BadAnswer = out_of_range(Int) | out_of_order(Int) | tied(Int)
+
+BadAnswer is Shown {
+  fn text(self) -> Text {
+    match self {
+      :out_of_range(at) => "the source's row at index {at} is outside the requested range"
+      :out_of_order(at) => "the source's row at index {at} is out of order"
+      :tied(at) =>
+        "the source's row at index {at} ties with the one before it, so the sort key isn't unique"
+    }
+  }
+}
+
+// Checks the keys of an answer's rows. Rows beyond the limit do no harm, so they're allowed.
+fn Request.check(self, keys: [K]) fails BadAnswer {
+  if keys.first() is some(first) and not @covers(first) { fail :out_of_range(0) }
+  for at in 1..keys.size {
+    if @direction.meets_first(keys[at - 1], keys[at]) { continue }
+    fail if @direction.meets_first(keys[at], keys[at - 1]) {
+      BadAnswer.out_of_order(at)
+    } else {
+      BadAnswer.tied(at)
+    }
+  }
+}
+
 // Answers the request from a list that's sorted by key. It searches by halves, so it can't tell if
 // the list isn't sorted.
 pub fn Request.select<K: SortKey, Item: Copy>(

@@ -41,25 +41,28 @@ pub fn Scan.request(self) -> Request<K>? {
   }
 }
 
-// Takes the source's answer to the current request.
-pub fn Scan.supply(edit self, take rows: List<Item>) {
+// Takes the source's answer to the current request. An answer that's refused changes nothing, so
+// the request can be tried again.
+pub fn Scan.supply(edit self, take rows: List<Item>) fails BadAnswer {
   request = @request() else panic("rows were supplied to a scan that had no request")
+  keys = rows.map(row => @pager.key_of(row))
+  request.check(keys)
 
   // The cursor that the scan began from won't do as an edge, since it may be `:outside`.
-  if @fetches == 0 and rows.first() is some(first) {
-    @near_edge = just_past(@pager.key_of(first), @direction.opposite())
+  if @fetches == 0 and keys.first() is some(first) {
+    @near_edge = just_past(first, @direction.opposite())
   }
 
   @fetches += 1
   is_exhausted = rows.size < request.limit
-  for row in take rows {
+  for at, row in take rows {
     // The position stays short of a row that doesn't fit, so the next page fetches it again.
     if @items.size == @pager.page_size {
       @progress = :full
       return
     }
 
-    @position = just_past(@pager.key_of(row), @direction)
+    @position = just_past(keys[at], @direction)
     @items.push(row)
   }
 
