@@ -5,10 +5,25 @@ part of keyset
 pub type Count = Size where it >= 1
 
 // A pager holds no position, so one can serve any number of walks.
-pub type Pager<Item: Owned, K: SortKey> { key_of: fn(Item) -> K, page_size: Count }
+pub type Pager<Item: Owned, K: SortKey> {
+  key_of: fn(Item) -> K,
+  page_size: Count,
+  filter: (fn(Item) -> Bool)?,
+  batch_size: Count?,
+}
 
-pub fn Pager.new(take key_of: fn(Item) -> K, page_size: Count) -> Pager<Item, K> {
-  Pager { key_of, page_size }
+// `filter` keeps the items for which it returns true.
+//
+// `batch_size` is how many rows each request asks for, which by default is one more than a page.
+// Set it higher for a selective filter. If the source caps its answers, it has to be within that
+// cap, since a short answer is taken for the source's end.
+pub fn Pager.new(
+  take key_of: fn(Item) -> K,
+  page_size: Count,
+  take filter: (fn(Item) -> Bool)? = none,
+  batch_size: Count? = none,
+) -> Pager<Item, K> {
+  Pager { key_of, page_size, filter, batch_size }
 }
 
 // Returns the page that lies next to a cursor, calling `fetch` for its rows. To make the requests
@@ -25,4 +40,11 @@ pub fn Pager.page<Item: Owned, K: SortKey, E>(
 }
 
 // The row beyond a full page shows whether there's another page.
-fn Pager.rows_per_fetch(self) -> Int { @page_size + 1 }
+fn Pager.rows_per_fetch(self) -> Int {
+  if @batch_size is some(size) { size } else { @page_size + 1 }
+}
+
+fn Pager.matches(self, item: Item) -> Bool {
+  keeps = @filter else return true
+  keeps(item)
+}

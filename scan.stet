@@ -56,17 +56,24 @@ pub fn Scan.supply(edit self, take rows: List<Item>) fails BadAnswer {
   @fetches += 1
   is_exhausted = rows.size < request.limit
   for at, row in take rows {
-    // The position stays short of a row that doesn't fit, so the next page fetches it again.
-    if @items.size == @pager.page_size {
-      @progress = :full
-      return
+    if @pager.matches(row) {
+      // The position stays short of a match that doesn't fit, so the next page fetches it again.
+      if @items.size == @pager.page_size {
+        @progress = :full
+        return
+      }
+
+      @items.push(row)
     }
 
     @position = just_past(keys[at], @direction)
-    @items.push(row)
   }
 
-  if is_exhausted { @progress = :exhausted }
+  if is_exhausted {
+    @progress = :exhausted
+  } else if @items.size == @pager.page_size {
+    @progress = :full
+  }
 }
 
 // Returns the page.

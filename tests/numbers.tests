@@ -13,3 +13,7 @@ pub fn page_of(
 ) -> Page<Int, NumberKey> {
   pager.page(direction, cursor, request => request.select(source, key_of))
 }
+
+pub fn is_multiple(number: Int, factor: Int) -> Bool { number % factor == 0 }
+
+pub fn one_to(last: Int) -> List<Int> { List.filled_by(last, i => i + 1) }
