@@ -38,6 +38,10 @@ pub data Page<Item: Owned, K: SortKey> {
   // may still turn out to be empty.
   is_first: Bool,
   is_last: Bool,
+
+  // Whether the scan stopped before it had filled the page or reached the source's end. The page
+  // may even be empty, and its edge resumes the scan.
+  is_cut_short: Bool,
 }
 
 // Returns the cursor to go forward from, or none if this is the last page.

@@ -10,6 +10,7 @@ pub type Pager<Item: Owned, K: SortKey> {
   page_size: Count,
   filter: (fn(Item) -> Bool)?,
   batch_size: Count?,
+  max_fetches: Count?,
 }
 
 // `filter` keeps the items for which it returns true.
@@ -17,13 +18,16 @@ pub type Pager<Item: Owned, K: SortKey> {
 // `batch_size` is how many rows each request asks for, which by default is one more than a page.
 // Set it higher for a selective filter. If the source caps its answers, it has to be within that
 // cap, since a short answer is taken for the source's end.
+//
+// `max_fetches` is each page's budget of requests. Without one, a page may scan the whole source.
 pub fn Pager.new(
   take key_of: fn(Item) -> K,
   page_size: Count,
   take filter: (fn(Item) -> Bool)? = none,
   batch_size: Count? = none,
+  max_fetches: Count? = none,
 ) -> Pager<Item, K> {
-  Pager { key_of, page_size, filter, batch_size }
+  Pager { key_of, page_size, filter, batch_size, max_fetches }
 }
 
 // Returns the page that lies next to a cursor, calling `fetch` for its rows. To make the requests

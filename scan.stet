@@ -31,9 +31,10 @@ pub fn Pager.scan(self, direction: Direction, cursor: Cursor<K>) -> Scan<Item, K
   }
 }
 
-// Returns the range to fetch next, or none if the page is ready.
+// Returns the range to fetch next, or none if the page is ready or the budget is spent.
 pub fn Scan.request(self) -> Request<K>? {
   if @progress is not :short { return none }
+  if @pager.max_fetches is some(budget) and @fetches >= budget { return none }
   Request {
     direction: @direction,
     bound: @position.bound(@direction),
@@ -76,9 +77,11 @@ pub fn Scan.supply(edit self, take rows: List<Item>) fails BadAnswer {
   }
 }
 
-// Returns the page.
+// Returns the page. Calling this while there's still a request, as after a deadline or a failed
+// fetch, cuts the page short just as the budget does.
 pub fn Scan.finish(take self) -> Page<Item, K> {
   is_exhausted = @progress is :exhausted
+  is_cut_short = @progress is :short
   var items = take @items
   match @direction {
     :forward => Page {
@@ -87,6 +90,7 @@ pub fn Scan.finish(take self) -> Page<Item, K> {
       end: @position,
       is_first: @began_outside,
       is_last: is_exhausted,
+      is_cut_short,
     }
     :backward => {
       items.reverse()
@@ -96,6 +100,7 @@ pub fn Scan.finish(take self) -> Page<Item, K> {
         end: @near_edge,
         is_first: is_exhausted,
         is_last: @began_outside,
+        is_cut_short,
       }
     }
   }
