@@ -3,4 +3,8 @@
 
 pub module
 
-part order, request, cursor, pager, scan
+import bytes { Bytes }
+import codec
+import crc
+
+part order, request, cursor, pager, scan, token
