@@ -6,7 +6,7 @@ pub type Count = Size where it >= 1
 
 // A pager holds no position, so one can serve any number of walks.
 pub type Pager<Item: Owned, K: SortKey> {
-  key_of: fn(Item) -> K,
+  internal readonly key_of: fn(Item) -> K,
   page_size: Count,
   filter: (fn(Item) -> Bool)?,
   batch_size: Count?,
@@ -48,7 +48,9 @@ fn Pager.rows_per_fetch(self) -> Int {
   if @batch_size is some(size) { size } else { @page_size + 1 }
 }
 
-fn Pager.matches(self, item: Item) -> Bool {
+fn Pager.keys_of(self, rows: [Item]) -> List<K> { rows.map(row => @key_of(row)) }
+
+internal fn Pager.matches(self, item: Item) -> Bool {
   keeps = @filter else return true
   keeps(item)
 }

@@ -52,8 +52,16 @@ BadAnswer is Shown {
   }
 }
 
+// Whether the keys begin in the requested range, and each is strictly further on than the last.
+pub spec fn Request.is_in_order(self, keys: [K]) -> Bool {
+  (keys.size == 0 or @covers(keys[0]))
+    and every at in 1..keys.size { @direction.meets_first(keys[at - 1], keys[at]) }
+}
+
 // Checks the keys of an answer's rows. Rows beyond the limit do no harm, so they're allowed.
 fn Request.check(self, keys: [K]) fails BadAnswer {
+  claim succeeds == @is_in_order(keys)
+
   if keys.first() is some(first) and not @covers(first) { fail :out_of_range(0) }
   for at in 1..keys.size {
     if @direction.meets_first(keys[at - 1], keys[at]) { continue }

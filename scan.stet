@@ -2,22 +2,29 @@
 
 part of keyset
 
-type Progress = short | full | exhausted
+internal type Progress = short | full | exhausted
 
 pub type Scan<Item: Owned, K: SortKey> {
-  pager: Pager<Item, K>,
-  direction: Direction,
+  internal readonly pager: Pager<Item, K>,
+  internal readonly direction: Direction,
   began_outside: Bool,
 
   // The scan has dealt with the rows between these two cursors.
   near_edge: Cursor<K>,
-  position: Cursor<K>,
+  internal readonly position: Cursor<K>,
 
   // These are in the order that the walk came to them.
-  items: List<Item> = [],
+  internal readonly items: List<Item> = [],
   fetches: Int = 0,
-  progress: Progress = :short,
+  internal readonly progress: Progress = :short,
 }
+  // A page is never too long, and a scan goes on for as long as the page has room.
+  claim @items.size <= @pager.page_size
+  claim if @progress is :short { @items.size < @pager.page_size }
+  claim if @progress is :full { @items.size == @pager.page_size }
+
+  // The budget is never overspent.
+  claim if @pager.max_fetches is some(budget) { @fetches <= budget }
 
 // Starts on the page that lies next to a cursor. Answer each `request` with `supply`, and then call
 // `finish`.
@@ -45,8 +52,17 @@ pub fn Scan.request(self) -> Request<K>? {
 // Takes the source's answer to the current request. An answer that's refused changes nothing, so
 // the request can be tried again.
 pub fn Scan.supply(edit self, take rows: List<Item>) fails BadAnswer {
+  claim if (old self).request() is some(asked) and @pager.keys_of(old rows) returns found {
+    succeeds == asked.is_in_order(found)
+  }
+
+  claim if fails { identical(self, old self) }
+  claim if succeeds {
+    any count in 0..=(old rows).size { @follows(old self, old rows, count) }
+  }
+
   request = @request() else panic("rows were supplied to a scan that had no request")
-  keys = rows.map(row => @pager.key_of(row))
+  keys = @pager.keys_of(rows)
   request.check(keys)
 
   // The cursor that the scan began from won't do as an edge, since it may be `:outside`.
@@ -57,10 +73,18 @@ pub fn Scan.supply(edit self, take rows: List<Item>) fails BadAnswer {
   @fetches += 1
   is_exhausted = rows.size < request.limit
   for at, row in take rows {
+    invariant identical(@items, old @items + (old rows)[..at].filter(each => @pager.matches(each)))
+    invariant identical(
+      @position,
+      if at == 0 { old @position } else { just_past(keys[at - 1], @direction) },
+    )
+    invariant @items.size <= @pager.page_size and @progress is :short
+
     if @pager.matches(row) {
       // The position stays short of a match that doesn't fit, so the next page fetches it again.
       if @items.size == @pager.page_size {
         @progress = :full
+        prove @follows(old self, old rows, at)
         return
       }
 
@@ -75,6 +99,27 @@ pub fn Scan.supply(edit self, take rows: List<Item>) fails BadAnswer {
   } else if @items.size == @pager.page_size {
     @progress = :full
   }
+
+  prove @follows(old self, old rows, (old rows).size)
+}
+
+// Whether this is the scan that comes of dealing with the first `count` rows of an answer. It has
+// kept the matches among them, and has moved just past the last.
+pub spec fn Scan.follows(self, earlier: Scan<Item, K>, rows: [Item], count: Int) -> Bool {
+  min(1, rows.size) <= count <= rows.size
+    and identical(@pager, earlier.pager)
+    and @direction == earlier.direction
+    and @fetches == earlier.fetches + 1
+    and identical(@items, earlier.items + rows[..count].filter(row => @pager.matches(row)))
+    and identical(
+      @position,
+      if count == 0 {
+        earlier.position
+      } else {
+        just_past(@pager.key_of(rows[count - 1]), @direction)
+      },
+    )
+    and (@progress is :exhausted) == (count == rows.size and rows.size < @pager.rows_per_fetch())
 }
 
 // Returns the page. Calling this while there's still a request, as after a deadline or a failed

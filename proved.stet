@@ -1,0 +1,188 @@
+// Laws about whole walks. This file is only here for its proofs, and users can't import it.
+//
+// The laws are about one sample listing: rows by falling rank and then by rising id. Each row says
+// whether it passes the filter, which stands for any filter.
+import ./keyset { Ascending, Count, Cursor, Descending, Direction, Pager, Request, Scan }
+
+pub data Row { rank: Int, id: Int, is_wanted: Bool, contents: Int }
+pub type RowKey = (Descending<Int>, Ascending<Int>)
+pub data Settings { page_size: Count, batch_size: Count?, max_fetches: Count? }
+
+// `fetch` holds all that's in the source at that moment, so anything may change between two
+// fetches. `turn_page` may come at any time, even while the scan still has a request.
+pub type Event = fetch(List<Row>) | turn_page
+
+fn key_of(row: Row) -> RowKey { (Descending(row.rank), Ascending(row.id)) }
+fn is_wanted(row: Row) -> Bool { row.is_wanted }
+
+// Walks from a cursor, and returns the pages' rows in the order that it came to them. It returns
+// none if the events run out before the last page.
+pub fn walk(
+  settings: Settings,
+  direction: Direction,
+  origin: Cursor<RowKey>,
+  events: [Event],
+) -> List<Row>? {
+  proved require sources_are_sorted(events)
+
+  // A source that answers correctly is never refused.
+  claim succeeds
+
+  // No key is seen twice, or out of order.
+  claim if succeeds and result is some(rows) { is_ordered(direction, rows) }
+
+  // Nothing is seen that doesn't belong.
+  claim if succeeds and result is some(rows) {
+    every row in rows {
+      row.is_wanted and is_ahead(origin, direction, key_of(row)) and ever_had(events, row)
+    }
+  }
+
+  // A matching row that stays, and keeps its key, is seen.
+  claim if succeeds and result is some(rows) {
+    every key: RowKey {
+      if always_has(events, key) and is_ahead(origin, direction, key) { has_match(rows, key) }
+    }
+  }
+
+  pager = Pager(key_of, settings.page_size, is_wanted, settings.batch_size, settings.max_fetches)
+  var scan = pager.scan(direction, origin), seen = List<Row>()
+  for event in events {
+    spec so_far = seen + scan.items
+
+    invariant identical(scan.pager, pager) and scan.direction == direction
+    invariant is_ordered(direction, so_far)
+    invariant every row in so_far {
+      row.is_wanted
+        and is_ahead(origin, direction, key_of(row))
+        and ever_had(events, row)
+        and not is_ahead(scan.position, direction, key_of(row))
+    }
+
+    invariant every key: RowKey {
+      if is_ahead(scan.position, direction, key) { is_ahead(origin, direction, key) }
+    }
+
+    invariant every key: RowKey {
+      if always_has(events, key) and is_ahead(origin, direction, key) {
+        has_match(so_far, key) or will_reach(scan, key)
+      }
+    }
+
+    match event {
+      :fetch(source) => fetch(edit scan, source)
+      :turn_page => {
+        spec found = scan.items
+        page = scan.finish()
+        in_walk_order = if direction is :forward { copy page.items } else { page.items.reversed() }
+        prove in_walk_order == found
+        seen.extend(in_walk_order)
+        onward = if direction is :forward { page.next() } else { page.previous() }
+        cursor = onward else return seen
+        scan = pager.scan(direction, cursor)
+      }
+    }
+  }
+
+  none
+}
+
+// Answers the scan's request, if it has one.
+fn fetch(edit scan: Scan<Row, RowKey>, source: [Row]) {
+  spec direction = old scan.direction
+  spec from = old scan.position
+  proved require is_ordered(:forward, source) and is_sample(scan.pager)
+  claim succeeds
+  claim identical(scan.pager, old scan.pager) and scan.direction == direction
+  claim (old scan.items).is_prefix_of(scan.items)
+  claim is_ordered(direction, scan.items[old scan.items.size..])
+  claim every row in scan.items[old scan.items.size..] {
+    row.is_wanted
+      and source.has(row)
+      and is_ahead(from, direction, key_of(row))
+      and not is_ahead(scan.position, direction, key_of(row))
+  }
+
+  claim every key: RowKey {
+    if is_ahead(scan.position, direction, key) { is_ahead(from, direction, key) }
+  }
+
+  claim every key: RowKey {
+    if has_match(source, key) and will_reach(old scan, key) {
+      has_match(scan.items, key) or will_reach(scan, key)
+    }
+  }
+
+  request = scan.request() else return
+  scan.supply(answer(request, source))
+}
+
+fn answer(request: Request<RowKey>, source: [Row]) -> List<Row> {
+  proved require is_ordered(:forward, source)
+  claim is_ordered(request.direction, result)
+  claim every row in result { source.has(row) and request.covers(key_of(row)) }
+  claim every row in source {
+    if request.covers(key_of(row)) {
+      result.has(row)
+        or (result.size == request.limit
+          and is_nearer(request.direction, key_of(result[result.size - 1]), key_of(row)))
+    }
+  }
+
+  request.select(source, key_of)
+}
+
+// The laws' terms. They spell out the order for themselves, and don't use the package's.
+
+spec fn sorts_before(a: RowKey, b: RowKey) -> Bool {
+  a.0.value > b.0.value or (a.0.value == b.0.value and a.1.value < b.1.value)
+}
+
+spec fn is_nearer(direction: Direction, a: RowKey, b: RowKey) -> Bool {
+  if direction is :forward { sorts_before(a, b) } else { sorts_before(b, a) }
+}
+
+spec fn is_ahead(cursor: Cursor<RowKey>, direction: Direction, key: RowKey) -> Bool {
+  match cursor {
+    :outside => true
+    :before(edge) => sorts_before(key, edge) == (direction is :backward)
+    :after(edge) => sorts_before(edge, key) == (direction is :forward)
+  }
+}
+
+spec fn will_reach(scan: Scan<Row, RowKey>, key: RowKey) -> Bool {
+  scan.progress is not :exhausted and is_ahead(scan.position, scan.direction, key)
+}
+
+// The order is strict, so no two rows have the same key.
+spec fn is_ordered(direction: Direction, rows: [Row]) -> Bool {
+  every i in 0..rows.size {
+    every j in 0..i { is_nearer(direction, key_of(rows[j]), key_of(rows[i])) }
+  }
+}
+
+spec fn has_match(rows: [Row], key: RowKey) -> Bool {
+  any row in rows { row.is_wanted and key_of(row) == key }
+}
+
+spec fn sources_are_sorted(events: [Event]) -> Bool {
+  every event in events {
+    if event is :fetch(source) { is_ordered(:forward, source) }
+  }
+}
+
+spec fn always_has(events: [Event], key: RowKey) -> Bool {
+  every event in events {
+    if event is :fetch(source) { has_match(source, key) }
+  }
+}
+
+spec fn ever_had(events: [Event], row: Row) -> Bool {
+  any event in events { event is :fetch(source) and source.has(row) }
+}
+
+spec fn is_sample(pager: Pager<Row, RowKey>) -> Bool {
+  every row: Row {
+    pager.key_of(row) == key_of(row) and pager.matches(row) == row.is_wanted
+  }
+}
