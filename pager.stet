@@ -7,7 +7,7 @@ pub type Count = Size where it >= 1
 // A pager holds no position, so one can serve any number of walks.
 pub type Pager<Item: Owned, K: SortKey> {
   internal readonly key_of: fn(Item) -> K,
-  page_size: Count,
+  internal readonly page_size: Count,
   filter: (fn(Item) -> Bool)?,
   batch_size: Count?,
   max_fetches: Count?,
@@ -38,6 +38,9 @@ pub fn Pager.page<Item: Owned, K: SortKey, E>(
   cursor: Cursor<K>,
   fetch: fn(Request<K>) -> List<Item> fails E,
 ) -> Page<Item, K> fails E | BadAnswer {
+  claim if succeeds { result.items.size <= @page_size }
+  claim if succeeds and result.is_cut_short { @max_fetches is not none }
+
   var scan = @scan(direction, cursor)
   while scan.request() is some(request) { scan.supply(fetch(request)) }
   scan.finish()

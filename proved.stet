@@ -87,6 +87,35 @@ pub fn walk(
   none
 }
 
+// On an unchanging source, the joined pages are everything that matches, in order.
+pub fn walk_unchanging(
+  settings: Settings,
+  direction: Direction,
+  source: [Row],
+  events: [Event],
+) -> List<Row>? {
+  proved require is_ordered(:forward, source)
+  proved require every event in events {
+    event is :turn_page or (event is :fetch(rows) and rows == source)
+  }
+
+  claim succeeds
+  claim if succeeds and result is some(rows) { rows == source.filter(is_wanted) }
+
+  var rows = try walk(settings, direction, :outside, events)
+  if direction is :backward { rows.reverse() }
+  spec wanted = source.filter(is_wanted)
+  prove is_ordered(:forward, rows)
+  prove is_ordered(:forward, wanted)
+  prove every row in rows { wanted.has(row) }
+  prove every row in wanted {
+    always_has(events, key_of(row)) and has_match(rows, key_of(row)) and rows.has(row)
+  }
+
+  proof same_members_sorted(rows, wanted, (a, b) => sorts_before(key_of(a), key_of(b)))
+  rows
+}
+
 // Answers the scan's request, if it has one.
 fn fetch(edit scan: Scan<Row, RowKey>, source: [Row]) {
   spec direction = old scan.direction

@@ -40,6 +40,12 @@ pub fn Pager.scan(self, direction: Direction, cursor: Cursor<K>) -> Scan<Item, K
 
 // Returns the range to fetch next, or none if the page is ready or the budget is spent.
 pub fn Scan.request(self) -> Request<K>? {
+  // A short page is refilled until the source or the budget runs out, and a full one never is.
+  claim (result is none)
+    == (@items.size == @pager.page_size
+      or @progress is :exhausted
+      or @pager.max_fetches == @fetches)
+
   if @progress is not :short { return none }
   if @pager.max_fetches is some(budget) and @fetches >= budget { return none }
   Request {
@@ -125,6 +131,12 @@ pub spec fn Scan.follows(self, earlier: Scan<Item, K>, rows: [Item], count: Int)
 // Returns the page. Calling this while there's still a request, as after a deadline or a failed
 // fetch, cuts the page short just as the budget does.
 pub fn Scan.finish(take self) -> Page<Item, K> {
+  claim result.items.size <= old @pager.page_size
+
+  // A page is short only at the source's end, or if it says that it was cut short.
+  claim result.is_cut_short
+    == (result.items.size < old @pager.page_size and old @progress is not :exhausted)
+
   is_exhausted = @progress is :exhausted
   is_cut_short = @progress is :short
   var items = take @items
