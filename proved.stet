@@ -116,6 +116,34 @@ pub fn walk_unchanging(
   rows
 }
 
+// On an unchanging source, every walk comes to its last page, however small its budget.
+pub fn walk_to_the_end(
+  settings: Settings,
+  direction: Direction,
+  origin: Cursor<RowKey>,
+  source: [Row],
+) {
+  proved require is_ordered(:forward, source)
+  claim succeeds
+  claim terminates
+
+  pager = Pager(key_of, settings.page_size, is_wanted, settings.batch_size, settings.max_fetches)
+  var scan = pager.scan(direction, origin)
+  loop {
+    invariant identical(scan.pager, pager) and scan.direction == direction
+    decreases (work_left(scan, source), if scan.request() is none { 1 } else { 0 })
+
+    if scan.request() is not none {
+      fetch(edit scan, source)
+    } else {
+      page = scan.finish()
+      onward = if direction is :forward { page.next() } else { page.previous() }
+      cursor = onward else return
+      scan = pager.scan(direction, cursor)
+    }
+  }
+}
+
 // Answers the scan's request, if it has one.
 fn fetch(edit scan: Scan<Row, RowKey>, source: [Row]) {
   spec direction = old scan.direction
@@ -142,8 +170,18 @@ fn fetch(edit scan: Scan<Row, RowKey>, source: [Row]) {
     }
   }
 
+  claim if (old scan).request() is not none {
+    work_left(scan, source) < work_left(old scan, source)
+  }
+
   request = scan.request() else return
-  scan.supply(answer(request, source))
+  rows = answer(request, source)
+  scan.supply(copy rows)
+  prove if scan.progress is not :exhausted {
+    rows.size > 0
+      and is_ahead(from, direction, key_of(rows[0]))
+      and not is_ahead(scan.position, direction, key_of(rows[0]))
+  }
 }
 
 fn answer(request: Request<RowKey>, source: [Row]) -> List<Row> {
@@ -159,6 +197,11 @@ fn answer(request: Request<RowKey>, source: [Row]) -> List<Row> {
   }
 
   request.select(source, key_of)
+}
+
+// A cursor comes back from its token.
+pub proof fn token_reads_back(cursor: Cursor<RowKey>, listing: Str) {
+  claim Cursor<RowKey>.decode(cursor.encode(listing), listing) == cursor
 }
 
 // The laws' terms. They spell out the order for themselves, and don't use the package's.
@@ -181,6 +224,11 @@ spec fn is_ahead(cursor: Cursor<RowKey>, direction: Direction, key: RowKey) -> B
 
 spec fn will_reach(scan: Scan<Row, RowKey>, key: RowKey) -> Bool {
   scan.progress is not :exhausted and is_ahead(scan.position, scan.direction, key)
+}
+
+spec fn work_left(scan: Scan<Row, RowKey>, source: [Row]) -> Int {
+  if scan.progress is :exhausted { return 0 }
+  1 + source.count(row => is_ahead(scan.position, scan.direction, key_of(row)))
 }
 
 // The order is strict, so no two rows have the same key.
