@@ -1,15 +1,14 @@
 // Cursors as text, for a URL or a saved bookmark.
 //
-// A token is URL-safe base64 of a checksum and then the cursor, in Stet's binary format. The
-// checksum also covers the listing's name, which isn't stored. It catches accidents, and not
-// forgery.
+// A token is URL-safe base64 of a checksum, a letter for the cursor's case, and the key in Stet's
+// binary format. The checksum also covers the listing's name, which isn't stored. It catches
+// accidents, and not forgery.
 
 part of keyset
 
 // The field's two names keep a token from being read with one of its parts turned around.
 Ascending<T: Bytes<For>> is Bytes { value as "ascending" }
 Descending<T: Bytes<For>> is Bytes { value as "descending" }
-Cursor<K: SortKey + Bytes<For>> is Bytes
 
 const checksum_size = 4
 
@@ -23,7 +22,12 @@ BadToken is Shown {
 // names what's being paged, so that listings whose keys have the same type refuse each other's
 // tokens.
 pub fn Cursor.encode<K: SortKey + Bytes<bytes.Anywhere>>(self, listing: Str) -> Text {
-  payload = bytes.encode(self)
+  payload: List<u8> = match self {
+    :outside => ['o']
+    :before(key) => concat(["b", bytes.encode(key)])
+    :after(key) => concat(["a", bytes.encode(key)])
+  }
+
   codec.base64_url(concat([checksum(listing, payload).be_bytes(), payload]))
 }
 
@@ -34,7 +38,12 @@ pub fn Cursor.decode<K: SortKey + Bytes<bytes.Anywhere>>(token: Str, listing: St
   stored = raw.be32(0) else fail BadToken {}
   payload = raw[checksum_size..]
   if stored != checksum(listing, payload) { fail BadToken {} }
-  bytes.try_decode<Cursor<K>>(payload) else fail BadToken {}
+  match payload {
+    ['o'] => :outside
+    ['b', ..] => :before(bytes.try_decode<K>(payload[1..]) else fail BadToken {})
+    ['a', ..] => :after(bytes.try_decode<K>(payload[1..]) else fail BadToken {})
+    else => fail BadToken {}
+  }
 }
 
 fn checksum(listing: Str, payload: [u8]) -> u32 { crc.crc32(crc.crc32(0, listing), payload) }

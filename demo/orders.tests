@@ -6,7 +6,7 @@ test "the link holds its place, though its order is deleted and a new one comes 
   expect code == 0
   expect stdout.out.utf8_lossy() == """
     first page: [7, 6]
-    next link: /orders?after=npvm9MGnZmKBqKEeAKAeglNlBoEeuAY
+    next link: /orders?after=3fCPhmFigaihHgCgHoJTZQaBHrgG
     second page: [2, 4]
     back again: [8, 7]
 

@@ -1,3 +1,5 @@
+import codec
+import crc
 import keyset { Ascending, BadToken, Cursor, Descending }
 import time
 import uuid
@@ -27,8 +29,8 @@ test "dates and UUIDs can be parts" (date: time.Date) {
 
 // Tokens live on in links and bookmarks, so a change of format has to be deliberate.
 test "the format stays the same" {
-  expect sample.encode("orders") == "v24ow8GnZmKBqKEeAICYKBdlBoEeuBgq"
-  expect Cursor<OrderKey>.decode("v24ow8GnZmKBqKEeAICYKBdlBoEeuBgq", "orders") == sample
+  expect sample.encode("orders") == "36x7bGFigaihHgCAmCgXZQaBHrgYKg"
+  expect Cursor<OrderKey>.decode("36x7bGFigaihHgCAmCgXZQaBHrgYKg", "orders") == sample
 }
 
 test "another listing's token is refused" {
@@ -53,6 +55,14 @@ test "a token that's cut off, or has any one character changed, is refused" {
       expect Cursor<OrderKey>.decode(damaged, "orders") fails BadToken {}
     }
   }
+}
+
+// Anyone can work out a checksum, so what's behind it can't be trusted either.
+test "a forged token is refused unless it holds a cursor" {
+  payload: Str = each("", "x", "a", "b?", "o?")
+  checksum = crc.crc32(0, "orders{payload}")
+  token = codec.base64_url(concat([checksum.be_bytes(), payload]))
+  expect Cursor<OrderKey>.decode(token, "orders") fails BadToken {}
 }
 
 test "other text is refused" (text: Text) {
