@@ -12,3 +12,12 @@
 4. A page is never too long, and it's short only if the source ran out or my budget did.
 5. A page never takes more fetches than my budget, and resuming a page that was cut short loses nothing.
 6. A cursor that I turn into text comes back as the same cursor.
+
+## Other rules
+- Cursors move past the rows that the filter rejected, so a page's edge may be beyond its last item.
+- A full page never costs another fetch just to learn whether it's the last.
+- Both edges of an empty source's page are `:outside`, so polling in either direction finds whatever is added.
+- An answer may have more rows than the request's limit. A refused answer doesn't count against the budget.
+- Supplying rows to a scan that has no request is the caller's bug, and panics.
+- An item whose key changes during a walk may be missed, or seen again under its new key.
+- A token's checksum has 32 bits, and covers the listing's name and the cursor. Types that are written alike, such as an Int and a Moment, are only told apart by the listing's name.
