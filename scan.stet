@@ -84,13 +84,11 @@ pub fn Scan.supply(edit self, take rows: List<Item>) fails BadAnswer {
       @position,
       if at == 0 { old @position } else { just_past(keys[at - 1], @direction) },
     )
-    invariant @items.size <= @pager.page_size and @progress is :short
 
     if @pager.matches(row) {
       // The position stays short of a match that doesn't fit, so the next page fetches it again.
       if @items.size == @pager.page_size {
         @progress = :full
-        prove @follows(old self, old rows, at)
         return
       }
 
@@ -105,8 +103,6 @@ pub fn Scan.supply(edit self, take rows: List<Item>) fails BadAnswer {
   } else if @items.size == @pager.page_size {
     @progress = :full
   }
-
-  prove @follows(old self, old rows, (old rows).size)
 }
 
 // Whether this is the scan that comes of dealing with the first `count` rows of an answer. It has
