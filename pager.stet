@@ -27,6 +27,9 @@ pub fn Pager.new(
   batch_size: Count? = none,
   max_fetches: Count? = none,
 ) -> Pager<Item, K> {
+  claim result.page_size == page_size
+  claim result.batch_size == batch_size and result.max_fetches == max_fetches
+
   Pager { key_of, page_size, filter, batch_size, max_fetches }
 }
 

@@ -2,7 +2,7 @@
 //
 // The laws are about one sample listing: rows by falling rank and then by rising id. Each row says
 // whether it passes the filter, which stands for any filter.
-import ./keyset { Ascending, Count, Cursor, Descending, Direction, Pager, Request, Scan }
+import ./keyset { Ascending, Count, Cursor, Descending, Direction, Page, Pager, Request, Scan }
 
 pub data Row { rank: Int, id: Int, is_wanted: Bool, contents: Int }
 pub type RowKey = (Descending<Int>, Ascending<Int>)
@@ -12,8 +12,71 @@ pub data Settings { page_size: Count, batch_size: Count?, max_fetches: Count? }
 // fetches. `turn_page` may come at any time, even while the scan still has a request.
 pub type Event = fetch(List<Row>) | turn_page
 
+// A source whose rows are `states[n]` at its nth fetch, so anything may change between two fetches.
+// Its last state lasts for good.
+pub type Source { states: List<List<Row>>, fetches: Size = 0 }
+  claim @states.size > 0
+  claim every state in @states { is_ordered(:forward, state) }
+
+// The two ways to get a page. The scan is finished early if it wants more than this many fetches.
+pub type Way = page | scan(Size)
+
 fn key_of(row: Row) -> RowKey { (Descending(row.rank), Ascending(row.id)) }
 fn is_wanted(row: Row) -> Bool { row.is_wanted }
+
+// Gets one page, with a pager that's made from the user's settings.
+pub fn get_page(
+  settings: Settings,
+  way: Way,
+  direction: Direction,
+  cursor: Cursor<RowKey>,
+  edit source: Source,
+) -> Page<Row, RowKey> {
+  spec earlier = old source.fetches
+
+  // A source that answers correctly is never refused.
+  claim succeeds
+
+  // The source gets no more fetches than the user's budget.
+  claim if settings.max_fetches is some(budget) { source.fetches - earlier <= budget }
+
+  // A page is never too long, and it's only short at the source's end, or if it was cut short.
+  claim if succeeds { result.items.size <= settings.page_size }
+  claim if succeeds {
+    result.is_cut_short
+      == (result.items.size < settings.page_size and onward(result, direction) is not none)
+  }
+
+  // It's only cut short once the whole budget is spent, or if the user stops its scan.
+  claim if succeeds and result.is_cut_short {
+    (settings.max_fetches is some(budget) and source.fetches - earlier == budget)
+      or (way is :scan(most) and source.fetches - earlier == most)
+  }
+
+  pager = Pager(key_of, settings.page_size, is_wanted, settings.batch_size, settings.max_fetches)
+  match way {
+    :page => pager.page(direction, cursor, request => source.fetch(request))
+    :scan(most) => {
+      var scan = pager.scan(direction, cursor)
+      for _ in 0..most {
+        request = scan.request() else break
+        scan.supply(source.fetch(request))
+      }
+
+      scan.finish()
+    }
+  }
+}
+
+fn Source.fetch(edit self, request: Request<RowKey>) -> List<Row> {
+  now = min(@fetches, @states.size - 1)
+  @fetches += 1
+  answer(request, @states[now])
+}
+
+fn onward(page: Page<Row, RowKey>, direction: Direction) -> Cursor<RowKey>? {
+  if direction is :forward { page.next() } else { page.previous() }
+}
 
 // Walks from a cursor, and returns the pages' rows in the order that it came to them. It returns
 // none if the events run out before the last page.
@@ -77,8 +140,7 @@ pub fn walk(
         page = scan.finish()
         in_walk_order = if direction is :forward { copy page.items } else { page.items.reversed() }
         seen.extend(in_walk_order)
-        onward = if direction is :forward { page.next() } else { page.previous() }
-        cursor = onward else return seen
+        cursor = onward(page, direction) else return seen
         scan = pager.scan(direction, cursor)
       }
     }
@@ -134,8 +196,7 @@ pub fn walk_to_the_end(
       fetch(edit scan, source)
     } else {
       page = scan.finish()
-      onward = if direction is :forward { page.next() } else { page.previous() }
-      cursor = onward else return
+      cursor = onward(page, direction) else return
       scan = pager.scan(direction, cursor)
     }
   }
