@@ -42,11 +42,28 @@ pub fn Pager.page<Item: Owned, K: SortKey, E>(
   fetch: fn(Request<K>) -> List<Item> fails E,
 ) -> Page<Item, K> fails E | BadAnswer {
   claim if succeeds { result.items.size <= @page_size }
-  claim if succeeds and result.is_cut_short { @max_fetches is not none }
+  claim if @max_fetches is some(budget) { Request.send.calls.size <= budget }
+  claim if succeeds and result.is_cut_short { @max_fetches == Request.send.calls.size }
 
   var scan = @scan(direction, cursor)
-  while scan.request() is some(request) { scan.supply(fetch(request)) }
+  while scan.request() is some(request) {
+    invariant identical(scan.pager, self) and scan.direction == direction
+    invariant if @max_fetches is some(budget) {
+      scan.fetches_left == budget - Request.send.calls.size
+    }
+
+    scan.supply(request.send(fetch))
+  }
+
   scan.finish()
+}
+
+// Claims can't name a closure's calls, so every fetch goes through here.
+fn Request.send<K: SortKey, Item: Owned, E>(
+  self,
+  fetch: fn(Request<K>) -> List<Item> fails E,
+) -> List<Item> fails E {
+  fetch(self)
 }
 
 // The row beyond a full page shows whether there's another page.
@@ -54,7 +71,11 @@ fn Pager.rows_per_fetch(self) -> Int {
   if @batch_size is some(size) { size } else { @page_size + 1 }
 }
 
-fn Pager.keys_of(self, rows: [Item]) -> List<K> { rows.map(row => @key_of(row)) }
+fn Pager.keys_of(self, rows: [Item]) -> List<K> {
+  claim result.size == rows.size
+
+  rows.map(row => @key_of(row))
+}
 
 internal fn Pager.matches(self, item: Item) -> Bool {
   keeps = @filter else return true

@@ -55,10 +55,18 @@ pub fn get_page(
 
   pager = Pager(key_of, settings.page_size, is_wanted, settings.batch_size, settings.max_fetches)
   match way {
-    :page => pager.page(direction, cursor, request => source.fetch(request))
+    :page => {
+      page = pager.page(direction, cursor, request => source.fetch(request))
+      prove source.fetches == earlier + Request.send.calls.size
+      page
+    }
     :scan(most) => {
       var scan = pager.scan(direction, cursor)
-      for _ in 0..most {
+      for count in 0..most {
+        invariant identical(scan.pager, pager) and scan.direction == direction
+        invariant source.fetches == earlier + count
+        invariant if settings.max_fetches is some(budget) { scan.fetches_left == budget - count }
+
         request = scan.request() else break
         scan.supply(source.fetch(request))
       }

@@ -15,39 +15,44 @@ pub type Scan<Item: Owned, K: SortKey> {
 
   // These are in the order that the walk came to them.
   internal readonly items: List<Item> = [],
-  fetches: Int = 0,
+  has_fetched: Bool = false,
   internal readonly progress: Progress = :short,
+
+  // This counts down, so that it can't overflow. It's none if there's no budget.
+  internal readonly fetches_left: Size?,
 }
   // A page is never too long, and a scan goes on for as long as the page has room.
   claim @items.size <= @pager.page_size
   claim if @progress is :short { @items.size < @pager.page_size }
   claim if @progress is :full { @items.size == @pager.page_size }
 
-  // The budget is never overspent.
-  claim if @pager.max_fetches is some(budget) { @fetches <= budget }
+  // Only a pager with a budget counts its fetches.
+  claim (@fetches_left is none) == (@pager.max_fetches is none)
 
 // Starts on the page that lies next to a cursor. Answer each `request` with `supply`, and then call
 // `finish`.
 pub fn Pager.scan(self, direction: Direction, cursor: Cursor<K>) -> Scan<Item, K> {
+  // Each page gets the whole budget.
+  claim result.fetches_left == @max_fetches
+
   Scan {
     pager: self,
     direction,
     began_outside: cursor is :outside,
     near_edge: cursor,
     position: cursor,
+    fetches_left: @max_fetches,
   }
 }
 
-// Returns the range to fetch next, or none if the page is ready or the budget is spent.
-pub fn Scan.request(self) -> Request<K>? {
+// Returns the range to fetch next, or none if the page is ready or the budget is spent. It's inline
+// so that `supply` needs no guard to count the budget down.
+pub inline fn Scan.request(self) -> Request<K>? {
   // A short page is refilled until the source or the budget runs out, and a full one never is.
   claim (result is none)
-    == (@items.size == @pager.page_size
-      or @progress is :exhausted
-      or @pager.max_fetches == @fetches)
+    == (@items.size == @pager.page_size or @progress is :exhausted or @fetches_left == 0)
 
-  if @progress is not :short { return none }
-  if @pager.max_fetches is some(budget) and @fetches >= budget { return none }
+  if @progress is not :short or @fetches_left == 0 { return none }
   Request {
     direction: @direction,
     bound: @position.bound(@direction),
@@ -72,11 +77,12 @@ pub fn Scan.supply(edit self, take rows: List<Item>) fails BadAnswer {
   request.check(keys)
 
   // The cursor that the scan began from won't do as an edge, since it may be `:outside`.
-  if @fetches == 0 and keys.first() is some(first) {
+  if not @has_fetched and keys.first() is some(first) {
     @near_edge = just_past(first, @direction.opposite())
   }
 
-  @fetches += 1
+  @has_fetched = true
+  if @fetches_left is some(left) { @fetches_left = left - 1 }
   is_exhausted = rows.size < request.limit
   for at, row in take rows {
     invariant identical(@items, old @items + (old rows)[..at].filter(each => @pager.matches(each)))
@@ -111,7 +117,7 @@ pub spec fn Scan.follows(self, earlier: Scan<Item, K>, rows: [Item], count: Int)
   min(1, rows.size) <= count <= rows.size
     and identical(@pager, earlier.pager)
     and @direction == earlier.direction
-    and @fetches == earlier.fetches + 1
+    and (if earlier.fetches_left is some(left) { @fetches_left == left - 1 })
     and identical(@items, earlier.items + rows[..count].filter(row => @pager.matches(row)))
     and identical(
       @position,
