@@ -1,0 +1,33 @@
+#!/bin/sh
+# Adds the package to a new program, as README.md says to, and runs README.md's examples there.
+set -eu
+
+package=$PWD
+program=$(mktemp -d)
+trap 'rm -rf "$program"' EXIT
+cd "$program"
+
+# Prints the nth block of Stet in README.md.
+example() {
+  awk -v n="$1" '/^```/ { inside = ($0 == "```stet" && ++seen == n); next } inside' \
+    "$package/README.md"
+}
+
+expect_output() {
+  stet run > printed
+  printf '%s\n' "$@" | diff - printed
+}
+
+stet new . tool empty > /dev/null
+stet add "$package" local/keyset > added 2>&1 || { cat added; exit 1; }
+if grep 'unproved guard' added; then exit 1; fi
+
+example 1 > src/main.stet
+stet prove
+expect_output '[1, 2, 4, 5]' '[7, 8]'
+
+# The second example stands in for the first one's call of `pager.page`.
+example 2 | sed 's/^/    /' > scan
+example 1 | sed -e '/page = pager\.page(/{r scan' -e 'd;}' > src/main.stet
+grep -q 'scan\.finish()' src/main.stet
+expect_output '[1, 2, 4, 5]' '[7, 8]'
