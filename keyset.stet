@@ -7,4 +7,4 @@ import bytes { Bytes }
 import codec
 import crc
 
-part order, request, cursor, pager, scan, token
+part order, request, cursor, pager, scan, token, terms

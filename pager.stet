@@ -41,6 +41,14 @@ pub fn Pager.page<Item: Owned, K: SortKey, E>(
   cursor: Cursor<K>,
   fetch: fn(Request<K>) -> List<Item> fails E,
 ) -> Page<Item, K> fails E | BadAnswer {
+  // The page is made of rows that run on from the cursor, and its items were all fetched.
+  claim if succeeds {
+    any passed: Passed<Item> { @is_page_of(cursor, direction, passed.rows, result) }
+  }
+
+  claim if succeeds { were_fetched<K, Item>(result.items) }
+
+  // It keeps to its size and its budget, and is only cut short once the budget is spent.
   claim if succeeds { result.items.size <= @page_size }
   claim if @max_fetches is some(budget) { Request.send.calls.size <= budget }
   claim if succeeds and result.is_cut_short { @max_fetches == Request.send.calls.size }
@@ -48,6 +56,7 @@ pub fn Pager.page<Item: Owned, K: SortKey, E>(
   var scan = @scan(direction, cursor)
   while scan.request() is some(request) {
     invariant identical(scan.pager, self) and scan.direction == direction
+    invariant identical(scan.origin, cursor) and were_fetched<K, Item>(scan.items)
     invariant if @max_fetches is some(budget) {
       scan.fetches_left == budget - Request.send.calls.size
     }
@@ -55,7 +64,10 @@ pub fn Pager.page<Item: Owned, K: SortKey, E>(
     scan.supply(request.send(fetch))
   }
 
-  scan.finish()
+  spec witness = Passed { rows: scan.passed }
+  page = scan.finish()
+  prove @is_page_of(cursor, direction, witness.rows, page)
+  page
 }
 
 // Claims can't name a closure's calls, so every fetch goes through here.

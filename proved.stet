@@ -2,7 +2,11 @@
 //
 // The laws are about one sample listing: rows by falling rank and then by rising id. Each row says
 // whether it passes the filter, which stands for any filter.
-import ./keyset { Ascending, Count, Cursor, Descending, Direction, Page, Pager, Request, Scan }
+import ./keyset {
+  Ascending, Count, Cursor, Descending, Direction, Page, Pager, Passed, Request, Scan,
+}
+
+part proofs/pages
 
 pub data Row { rank: Int, id: Int, is_wanted: Bool, contents: Int }
 pub type RowKey = (Descending<Int>, Ascending<Int>)
@@ -32,10 +36,61 @@ pub fn get_page(
   cursor: Cursor<RowKey>,
   edit source: Source,
 ) -> Page<Row, RowKey> {
-  spec earlier = old source.fetches
+  spec states = old source.states
 
   // A source that answers correctly is never refused.
   claim succeeds
+  claim identical(source.states, states)
+
+  // The page is in sort order, and has only matches that the source had, from ahead of the cursor.
+  claim if succeeds { is_ordered(:forward, result.items) }
+  claim if succeeds {
+    every row in result.items {
+      row.is_wanted and was_in(states, row) and is_ahead(cursor, direction, key_of(row))
+    }
+  }
+
+  // Neither edge leads to an item of the page's own.
+  claim if succeeds {
+    every row in result.items {
+      not leads_to(result.next(), :forward, key_of(row))
+        and not leads_to(result.previous(), :backward, key_of(row))
+    }
+  }
+
+  // The way on leads to nothing that was behind the cursor.
+  claim if succeeds {
+    every key: RowKey {
+      if leads_to(onward(result, direction), direction, key) { is_ahead(cursor, direction, key) }
+    }
+  }
+
+  // A match that stays is on the page or further on.
+  claim if succeeds {
+    every key: RowKey {
+      if stays(states, key) and is_ahead(cursor, direction, key) {
+        has_match(result.items, key) or leads_to(onward(result, direction), direction, key)
+      }
+    }
+  }
+
+  pager = Pager(key_of, settings.page_size, is_wanted, settings.batch_size, settings.max_fetches)
+  match way {
+    :page => call_page(pager, direction, cursor, edit source)
+    :scan(most) => run_scan(pager, most, direction, cursor, edit source)
+  }
+}
+
+// Gets one page, and counts its fetches. This is apart from `get_page` because another proof can't
+// build on one that counts calls.
+pub fn spend_budget(
+  settings: Settings,
+  way: Way,
+  direction: Direction,
+  cursor: Cursor<RowKey>,
+  edit source: Source,
+) -> Page<Row, RowKey> {
+  spec earlier = old source.fetches
 
   // The source gets no more fetches than the user's budget.
   claim if settings.max_fetches is some(budget) { source.fetches - earlier <= budget }
@@ -77,6 +132,17 @@ pub fn get_page(
 }
 
 fn Source.fetch(edit self, request: Request<RowKey>) -> List<Row> {
+  claim identical(@states, old @states) and @fetches == old @fetches + 1
+  claim is_ordered(request.direction, result)
+  claim every row in result { was_in(@states, row) and request.covers(key_of(row)) }
+  claim every key: RowKey {
+    if stays(@states, key) and request.covers(key) {
+      has_match(result, key)
+        or (result.size == request.limit
+          and is_nearer(request.direction, key_of(result[result.size - 1]), key))
+    }
+  }
+
   now = min(@fetches, @states.size - 1)
   @fetches += 1
   answer(request, @states[now])
@@ -287,6 +353,18 @@ spec fn is_ahead(cursor: Cursor<RowKey>, direction: Direction, key: RowKey) -> B
     :before(edge) => sorts_before(key, edge) == (direction is :backward)
     :after(edge) => sorts_before(edge, key) == (direction is :forward)
   }
+}
+
+spec fn leads_to(cursor: Cursor<RowKey>?, direction: Direction, key: RowKey) -> Bool {
+  cursor is some(edge) and is_ahead(edge, direction, key)
+}
+
+spec fn stays(states: [List<Row>], key: RowKey) -> Bool {
+  every state in states { has_match(state, key) }
+}
+
+spec fn was_in(states: [List<Row>], row: Row) -> Bool {
+  any state in states { state.has(row) }
 }
 
 spec fn will_reach(scan: Scan<Row, RowKey>, key: RowKey) -> Bool {

@@ -20,7 +20,19 @@ pub type Scan<Item: Owned, K: SortKey> {
 
   // This counts down, so that it can't overflow. It's none if there's no budget.
   internal readonly fetches_left: Size?,
+
+  // The cursor that it began from, and the rows that it has dealt with since, matching or not.
+  internal readonly origin: ProofOnly<Cursor<K>>,
+  internal readonly passed: ProofOnly<List<Item>> = proof_only([]),
 }
+  // It holds the matches among the rows that it has passed, and its edges lie just outside them.
+  claim @pager.runs_from(@origin, @direction, @passed)
+  claim identical(@items, @passed.filter(row => @pager.matches(row)))
+  claim identical(@near_edge, @pager.edge_behind(@origin, @direction, @passed))
+  claim identical(@position, @pager.edge_beyond(@origin, @direction, @passed))
+  claim @began_outside == (@origin is :outside)
+  claim if @progress is not :exhausted { @has_fetched == (@passed.size > 0) }
+
   // A page is never too long, and a scan goes on for as long as the page has room.
   claim @items.size <= @pager.page_size
   claim if @progress is :short { @items.size < @pager.page_size }
@@ -42,6 +54,7 @@ pub fn Pager.scan(self, direction: Direction, cursor: Cursor<K>) -> Scan<Item, K
     near_edge: cursor,
     position: cursor,
     fetches_left: @max_fetches,
+    origin: proof_only(cursor),
   }
 }
 
@@ -85,6 +98,7 @@ pub fn Scan.supply(edit self, take rows: List<Item>) fails BadAnswer {
   if @fetches_left is some(left) { @fetches_left = left - 1 }
   is_exhausted = rows.size < request.limit
   for at, row in take rows {
+    invariant identical(@passed, old @passed + (old rows)[..at])
     invariant identical(@items, old @items + (old rows)[..at].filter(each => @pager.matches(each)))
     invariant identical(
       @position,
@@ -102,6 +116,7 @@ pub fn Scan.supply(edit self, take rows: List<Item>) fails BadAnswer {
     }
 
     @position = just_past(keys[at], @direction)
+    @passed = proof_only(@passed + [(old rows)[at]])
   }
 
   if is_exhausted {
@@ -117,6 +132,9 @@ pub spec fn Scan.follows(self, earlier: Scan<Item, K>, rows: [Item], count: Int)
   min(1, rows.size) <= count <= rows.size
     and identical(@pager, earlier.pager)
     and @direction == earlier.direction
+    and identical(@origin, earlier.origin)
+    and identical(@passed, earlier.passed + rows[..count])
+    and (count == rows.size or @progress is :full)
     and (if earlier.fetches_left is some(left) { @fetches_left == left - 1 })
     and identical(@items, earlier.items + rows[..count].filter(row => @pager.matches(row)))
     and identical(
@@ -134,6 +152,7 @@ pub spec fn Scan.follows(self, earlier: Scan<Item, K>, rows: [Item], count: Int)
 // fetch, cuts the page short just as the budget does.
 pub fn Scan.finish(take self) -> Page<Item, K> {
   claim result.items.size <= old @pager.page_size
+  claim (old @pager).is_page_of(old @origin, old @direction, old @passed, result)
 
   // A page is short only at the source's end, or if it says that it was cut short.
   claim result.is_cut_short

@@ -1,0 +1,133 @@
+// The two ways to get a page, each proved by itself for `get_page`.
+
+part of proved
+
+fn call_page(
+  pager: Pager<Row, RowKey>,
+  direction: Direction,
+  cursor: Cursor<RowKey>,
+  edit source: Source,
+) -> Page<Row, RowKey> {
+  spec states = old source.states
+  proved require is_sample(pager)
+  claim succeeds
+  claim identical(source.states, states)
+  claim if succeeds { is_sound(direction, cursor, result) }
+  claim if succeeds {
+    every row in result.items { was_in(states, row) }
+  }
+
+  claim if succeeds { is_complete(direction, cursor, states, result) }
+
+  page = pager.page(direction, cursor, request => source.fetch(request))
+  prove every passed: Passed<Row> {
+    if pager.is_page_of(cursor, direction, passed.rows, page) { is_sound(direction, cursor, page) }
+  } by {
+    page_is_sound(pager, direction, cursor, passed.rows, page)
+  }
+
+  // Each direction is stated by itself, so that the prover finds the invariant for `page`'s loop.
+  prove if direction is :forward {
+    every key: RowKey {
+      if is_ahead(cursor, direction, key) and stays(states, key) {
+        has_match(page.items, key) or (not page.is_last and is_ahead(page.end, direction, key))
+      }
+    }
+  }
+
+  prove if direction is :backward {
+    every key: RowKey {
+      if is_ahead(cursor, direction, key) and stays(states, key) {
+        has_match(page.items, key) or (not page.is_first and is_ahead(page.start, direction, key))
+      }
+    }
+  }
+
+  page
+}
+
+fn run_scan(
+  pager: Pager<Row, RowKey>,
+  most: Size,
+  direction: Direction,
+  cursor: Cursor<RowKey>,
+  edit source: Source,
+) -> Page<Row, RowKey> {
+  spec states = old source.states
+  proved require is_sample(pager)
+  claim succeeds
+  claim identical(source.states, states)
+  claim if succeeds { is_sound(direction, cursor, result) }
+  claim if succeeds {
+    every row in result.items { was_in(states, row) }
+  }
+
+  claim if succeeds { is_complete(direction, cursor, states, result) }
+
+  var scan = pager.scan(direction, cursor)
+  for _ in 0..most {
+    invariant identical(scan.pager, pager) and scan.direction == direction
+    invariant identical(scan.origin, cursor) and identical(source.states, states)
+    invariant every row in scan.items { was_in(states, row) }
+    invariant every key: RowKey {
+      if stays(states, key) and is_ahead(cursor, direction, key) {
+        has_match(scan.items, key) or will_reach(scan, key)
+      }
+    }
+
+    request = scan.request() else break
+    scan.supply(source.fetch(request))
+  }
+
+  spec passed = scan.passed
+  page = scan.finish()
+  proof page_is_sound(pager, direction, cursor, passed, page)
+  page
+}
+
+proof fn page_is_sound(
+  pager: Pager<Row, RowKey>,
+  direction: Direction,
+  cursor: Cursor<RowKey>,
+  passed: [Row],
+  page: Page<Row, RowKey>,
+) {
+  require is_sample(pager) and pager.is_page_of(cursor, direction, passed, page)
+  claim is_sound(direction, cursor, page)
+
+  prove every at in 1..passed.size {
+    is_nearer(direction, key_of(passed[at - 1]), key_of(passed[at]))
+  }
+
+  prove is_ordered(direction, passed)
+  prove is_ordered(direction, passed.filter(row => pager.matches(row)))
+  prove every row in page.items { passed.has(row) and row.is_wanted }
+}
+
+// Nothing is on the page, or is led to, that shouldn't be.
+spec fn is_sound(direction: Direction, cursor: Cursor<RowKey>, page: Page<Row, RowKey>) -> Bool {
+  is_ordered(:forward, page.items)
+    and (every row in page.items {
+      row.is_wanted
+        and is_ahead(cursor, direction, key_of(row))
+        and not is_ahead(page.end, :forward, key_of(row))
+        and not is_ahead(page.start, :backward, key_of(row))
+    })
+    and every key: RowKey {
+      if leads_to(onward(page, direction), direction, key) { is_ahead(cursor, direction, key) }
+    }
+}
+
+// Nothing that stays is skipped.
+spec fn is_complete(
+  direction: Direction,
+  cursor: Cursor<RowKey>,
+  states: [List<Row>],
+  page: Page<Row, RowKey>,
+) -> Bool {
+  every key: RowKey {
+    if stays(states, key) and is_ahead(cursor, direction, key) {
+      has_match(page.items, key) or leads_to(onward(page, direction), direction, key)
+    }
+  }
+}
