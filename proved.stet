@@ -12,10 +12,6 @@ pub data Row { rank: Int, id: Int, is_wanted: Bool, contents: Int }
 pub type RowKey = (Descending<Int>, Ascending<Int>)
 pub data Settings { page_size: Count, batch_size: Count?, max_fetches: Count? }
 
-// `fetch` holds all that's in the source at that moment, so anything may change between two
-// fetches. `turn_page` may come at any time, even while the scan still has a request.
-pub type Event = fetch(List<Row>) | turn_page
-
 // A source whose rows are `states[n]` at its nth fetch, so anything may change between two fetches.
 // Its last state lasts for good.
 pub type Source { states: List<List<Row>>, fetches: Size = 0 }
@@ -24,6 +20,9 @@ pub type Source { states: List<List<Row>>, fetches: Size = 0 }
 
 // The two ways to get a page. The scan is finished early if it wants more than this many fetches.
 pub type Way = page | scan(Size)
+
+// What a walk has seen, and the cursor that it would go on from, unless it reached its last page.
+pub data Walk { rows: List<Row>, onward: Cursor<RowKey>? }
 
 fn key_of(row: Row) -> RowKey { (Descending(row.rank), Ascending(row.id)) }
 fn is_wanted(row: Row) -> Bool { row.is_wanted }
@@ -152,101 +151,108 @@ fn onward(page: Page<Row, RowKey>, direction: Direction) -> Cursor<RowKey>? {
   if direction is :forward { page.next() } else { page.previous() }
 }
 
-// Walks from a cursor, and returns the pages' rows in the order that it came to them. It returns
-// none if the events run out before the last page.
+// Walks from a cursor, and gets a page in each of these ways. So it may stop at any page. The rows
+// are in the order that it came to them.
 pub fn walk(
   settings: Settings,
+  ways: [Way],
   direction: Direction,
   origin: Cursor<RowKey>,
-  events: [Event],
-) -> List<Row>? {
-  proved require sources_are_sorted(events)
-
-  // A source that answers correctly is never refused.
+  edit source: Source,
+) -> Walk {
+  spec states = old source.states
   claim succeeds
+  claim identical(source.states, states)
 
   // No key is seen twice, or out of order.
-  claim if succeeds and result is some(rows) { is_ordered(direction, rows) }
+  claim if succeeds { is_ordered(direction, result.rows) }
 
-  // Nothing is seen that doesn't belong.
-  claim if succeeds and result is some(rows) {
-    every row in rows {
-      row.is_wanted and is_ahead(origin, direction, key_of(row)) and ever_had(events, row)
-    }
-  }
-
-  // A matching row that stays, and keeps its key, is seen.
-  claim if succeeds and result is some(rows) {
-    every key: RowKey {
-      if always_has(events, key) and is_ahead(origin, direction, key) { has_match(rows, key) }
-    }
-  }
-
-  pager = Pager(key_of, settings.page_size, is_wanted, settings.batch_size, settings.max_fetches)
-  var scan = pager.scan(direction, origin), seen = List<Row>()
-  for event in events {
-    spec so_far = seen + scan.items
-
-    invariant identical(scan.pager, pager) and scan.direction == direction
-
-    // What has been seen is in order and behind the scan, so no later fetch can repeat it.
-    invariant is_ordered(direction, so_far)
-    invariant every row in so_far {
+  // Nothing is seen that doesn't belong, or that going on could show again.
+  claim if succeeds {
+    every row in result.rows {
       row.is_wanted
+        and was_in(states, row)
         and is_ahead(origin, direction, key_of(row))
-        and ever_had(events, row)
-        and not is_ahead(scan.position, direction, key_of(row))
+        and not leads_to(result.onward, direction, key_of(row))
     }
+  }
 
-    invariant every key: RowKey {
-      if is_ahead(scan.position, direction, key) { is_ahead(origin, direction, key) }
-    }
-
-    invariant every key: RowKey {
-      if always_has(events, key) and is_ahead(origin, direction, key) {
-        has_match(so_far, key) or will_reach(scan, key)
-      }
-    }
-
-    match event {
-      :fetch(source) => fetch(edit scan, source)
-      :turn_page => {
-        page = scan.finish()
-        in_walk_order = if direction is :forward { copy page.items } else { page.items.reversed() }
-        seen.extend(in_walk_order)
-        cursor = onward(page, direction) else return seen
-        scan = pager.scan(direction, cursor)
+  // A matching row that stays, and keeps its key, has been seen or is still to come.
+  claim if succeeds {
+    every key: RowKey {
+      if stays(states, key) and is_ahead(origin, direction, key) {
+        has_match(result.rows, key) or leads_to(result.onward, direction, key)
       }
     }
   }
 
-  none
+  var seen = List<Row>(), next: Cursor<RowKey>? = origin
+  for way in ways {
+    invariant identical(source.states, states)
+
+    // What has been seen is in order and behind the cursor, so no later page can repeat it.
+    invariant is_ordered(direction, seen)
+    invariant every row in seen {
+      row.is_wanted
+        and was_in(states, row)
+        and is_ahead(origin, direction, key_of(row))
+        and not leads_to(next, direction, key_of(row))
+    }
+
+    invariant every key: RowKey {
+      if leads_to(next, direction, key) { is_ahead(origin, direction, key) }
+    }
+
+    invariant every key: RowKey {
+      if stays(states, key) and is_ahead(origin, direction, key) {
+        has_match(seen, key) or leads_to(next, direction, key)
+      }
+    }
+
+    cursor = next else break
+    page = get_page(settings, way, direction, cursor, edit source)
+    in_walk_order = if direction is :forward { copy page.items } else { page.items.reversed() }
+    seen.extend(in_walk_order)
+    next = onward(page, direction)
+  }
+
+  Walk { rows: seen, onward: next }
 }
 
-// On an unchanging source, the joined pages are everything that matches, in order.
+// Walks a source that doesn't change. Here the rows are in sort order.
 pub fn walk_unchanging(
   settings: Settings,
+  ways: [Way],
   direction: Direction,
-  source: [Row],
-  events: [Event],
-) -> List<Row>? {
-  proved require is_ordered(:forward, source)
-  proved require every event in events {
-    event is :turn_page or (event is :fetch(rows) and rows == source)
-  }
-
+  origin: Cursor<RowKey>,
+  rows: [Row],
+) -> Walk {
+  proved require is_ordered(:forward, rows)
   claim succeeds
-  claim if succeeds and result is some(rows) { rows == source.filter(is_wanted) }
 
-  var rows = try walk(settings, direction, :outside, events)
-  if direction is :backward { rows.reverse() }
-  spec wanted = source.filter(is_wanted)
-  prove every row in wanted {
-    always_has(events, key_of(row)) and has_match(rows, key_of(row)) and rows.has(row)
+  // The joined pages are all the matches between the first cursor and where the walk stopped.
+  claim if succeeds {
+    result.rows == rows.filter(
+      row => row.is_wanted and is_between(origin, result.onward, direction, key_of(row))
+    )
   }
 
-  proof same_members_sorted(rows, wanted, (a, b) => sorts_before(key_of(a), key_of(b)))
-  rows
+  // So from end to end, they're everything that matches.
+  claim if succeeds and origin is :outside and result.onward is none {
+    result.rows == rows.filter(is_wanted)
+  }
+
+  var source = Source { states: [copy rows] }
+  var done = walk(settings, ways, direction, origin, edit source)
+  if direction is :backward { done.rows.reverse() }
+  spec wanted =
+    rows.filter(row => row.is_wanted and is_between(origin, done.onward, direction, key_of(row)))
+  prove every row in wanted {
+    stays(source.states, key_of(row)) and has_match(done.rows, key_of(row)) and done.rows.has(row)
+  }
+
+  proof same_members_sorted(done.rows, wanted, (a, b) => sorts_before(key_of(a), key_of(b)))
+  done
 }
 
 // On an unchanging source, every walk comes to its last page, however small its budget.
@@ -283,25 +289,6 @@ fn fetch(edit scan: Scan<Row, RowKey>, source: [Row]) {
   proved require is_ordered(:forward, source) and is_sample(scan.pager)
   claim succeeds
   claim identical(scan.pager, old scan.pager) and scan.direction == direction
-  claim (old scan.items).is_prefix_of(scan.items)
-  claim is_ordered(direction, scan.items[old scan.items.size..])
-  claim every row in scan.items[old scan.items.size..] {
-    row.is_wanted
-      and source.has(row)
-      and is_ahead(from, direction, key_of(row))
-      and not is_ahead(scan.position, direction, key_of(row))
-  }
-
-  claim every key: RowKey {
-    if is_ahead(scan.position, direction, key) { is_ahead(from, direction, key) }
-  }
-
-  claim every key: RowKey {
-    if has_match(source, key) and will_reach(old scan, key) {
-      has_match(scan.items, key) or will_reach(scan, key)
-    }
-  }
-
   claim if (old scan).request() is not none {
     work_left(scan, source) < work_left(old scan, source)
   }
@@ -359,6 +346,15 @@ spec fn leads_to(cursor: Cursor<RowKey>?, direction: Direction, key: RowKey) -> 
   cursor is some(edge) and is_ahead(edge, direction, key)
 }
 
+spec fn is_between(
+  from: Cursor<RowKey>,
+  to: Cursor<RowKey>?,
+  direction: Direction,
+  key: RowKey,
+) -> Bool {
+  is_ahead(from, direction, key) and not leads_to(to, direction, key)
+}
+
 spec fn stays(states: [List<Row>], key: RowKey) -> Bool {
   every state in states { has_match(state, key) }
 }
@@ -385,22 +381,6 @@ spec fn is_ordered(direction: Direction, rows: [Row]) -> Bool {
 
 spec fn has_match(rows: [Row], key: RowKey) -> Bool {
   any row in rows { row.is_wanted and key_of(row) == key }
-}
-
-spec fn sources_are_sorted(events: [Event]) -> Bool {
-  every event in events {
-    if event is :fetch(source) { is_ordered(:forward, source) }
-  }
-}
-
-spec fn always_has(events: [Event], key: RowKey) -> Bool {
-  every event in events {
-    if event is :fetch(source) { has_match(source, key) }
-  }
-}
-
-spec fn ever_had(events: [Event], row: Row) -> Bool {
-  any event in events { event is :fetch(source) and source.has(row) }
 }
 
 spec fn is_sample(pager: Pager<Row, RowKey>) -> Bool {
