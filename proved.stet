@@ -49,11 +49,29 @@ pub fn get_page(
     }
   }
 
-  // Neither edge leads to an item of the page's own.
+  // Neither edge leads to an item of the page's own, and no key can be reached both ways.
   claim if succeeds {
     every row in result.items {
-      not leads_to(result.next(), :forward, key_of(row))
-        and not leads_to(result.previous(), :backward, key_of(row))
+      not is_ahead(result.end, :forward, key_of(row))
+        and not is_ahead(result.start, :backward, key_of(row))
+    }
+  }
+
+  claim if succeeds {
+    every key: RowKey {
+      not (leads_to(result.next(), :forward, key) and leads_to(result.previous(), :backward, key))
+    }
+  }
+
+  // There's a way back unless the walk began outside, and it leads to all that's behind the cursor.
+  claim if succeeds {
+    (onward(result, direction.opposite()) is none) == (cursor is :outside)
+  }
+
+  claim if succeeds {
+    every key: RowKey {
+      is_ahead(cursor, direction, key)
+        or leads_to(onward(result, direction.opposite()), direction.opposite(), key)
     }
   }
 
@@ -253,6 +271,59 @@ pub fn walk_unchanging(
 
   proof same_members_sorted(done.rows, wanted, (a, b) => sorts_before(key_of(a), key_of(b)))
   done
+}
+
+// On an unchanging source, any page and the walks each way from it add up to everything that
+// matches. It returns none unless both walks reach their ends.
+pub fn turn_around(
+  settings: Settings,
+  way: Way,
+  direction: Direction,
+  cursor: Cursor<RowKey>,
+  ways: [Way],
+  rows: [Row],
+) -> List<Row>? {
+  proved require is_ordered(:forward, rows)
+  claim succeeds
+  claim if succeeds and result is some(all) { all == rows.filter(is_wanted) }
+
+  var source = Source { states: [copy rows] }
+  page = get_page(settings, way, direction, cursor, edit source)
+  earlier = try rest_of(settings, ways, :backward, page.previous(), rows)
+  later = try rest_of(settings, ways, :forward, page.next(), rows)
+  spec wanted = rows.filter(is_wanted)
+  prove every row in page.items { rows.has(row) }
+  prove is_ordered(:forward, earlier + page.items)
+  all = earlier + page.items + later
+  prove is_ordered(:forward, all)
+  prove every row in wanted { stays(source.states, key_of(row)) and all.has(row) }
+  proof same_members_sorted(all, wanted, (a, b) => sorts_before(key_of(a), key_of(b)))
+  all
+}
+
+// Returns all that a cursor leads to, or none if the walk stops short.
+fn rest_of(
+  settings: Settings,
+  ways: [Way],
+  direction: Direction,
+  cursor: Cursor<RowKey>?,
+  rows: [Row],
+) -> List<Row>? {
+  proved require is_ordered(:forward, rows)
+  claim succeeds
+  claim if succeeds and result is some(rest) {
+    is_ordered(:forward, rest)
+      and (every row in rest {
+        rows.has(row) and row.is_wanted and leads_to(cursor, direction, key_of(row))
+      })
+      and every row in rows {
+        if row.is_wanted and leads_to(cursor, direction, key_of(row)) { rest.has(row) }
+      }
+  }
+
+  origin = cursor else return []
+  done = walk_unchanging(settings, ways, direction, origin, rows)
+  if done.onward is none { done.rows } else { none }
 }
 
 // On an unchanging source, every walk comes to its last page, however small its budget.

@@ -106,6 +106,7 @@ proof fn page_is_sound(
 
 // Nothing is on the page, or is led to, that shouldn't be.
 spec fn is_sound(direction: Direction, cursor: Cursor<RowKey>, page: Page<Row, RowKey>) -> Bool {
+  back = onward(page, direction.opposite())
   is_ordered(:forward, page.items)
     and (every row in page.items {
       row.is_wanted
@@ -113,8 +114,11 @@ spec fn is_sound(direction: Direction, cursor: Cursor<RowKey>, page: Page<Row, R
         and not is_ahead(page.end, :forward, key_of(row))
         and not is_ahead(page.start, :backward, key_of(row))
     })
+    and (back is none) == (cursor is :outside)
     and every key: RowKey {
-      if leads_to(onward(page, direction), direction, key) { is_ahead(cursor, direction, key) }
+      (if leads_to(onward(page, direction), direction, key) {
+        is_ahead(cursor, direction, key) and not leads_to(back, direction.opposite(), key)
+      }) and (is_ahead(cursor, direction, key) or leads_to(back, direction.opposite(), key))
     }
 }
 
