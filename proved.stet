@@ -75,6 +75,19 @@ pub fn get_page(
     }
   }
 
+  // Even at an end of the source, an edge leads to whatever is added beyond it later.
+  claim if succeeds {
+    every key: RowKey {
+      if is_beyond_all(states, cursor, :forward, key) { is_ahead(result.end, :forward, key) }
+    }
+  }
+
+  claim if succeeds {
+    every key: RowKey {
+      if is_beyond_all(states, cursor, :backward, key) { is_ahead(result.start, :backward, key) }
+    }
+  }
+
   // The way on leads to nothing that was behind the cursor.
   claim if succeeds {
     every key: RowKey {
@@ -424,6 +437,18 @@ spec fn is_between(
   key: RowKey,
 ) -> Bool {
   is_ahead(from, direction, key) and not leads_to(to, direction, key)
+}
+
+// Whether a key is further that way than the cursor, and than any row that the source has had.
+spec fn is_beyond_all(
+  states: [List<Row>],
+  cursor: Cursor<RowKey>,
+  direction: Direction,
+  key: RowKey,
+) -> Bool {
+  is_ahead(cursor, direction, key) and every state in states {
+    every row in state { is_nearer(direction, key_of(row), key) }
+  }
 }
 
 spec fn stays(states: [List<Row>], key: RowKey) -> Bool {

@@ -18,6 +18,9 @@ fn call_page(
   }
 
   claim if succeeds { is_complete(direction, cursor, states, result) }
+  claim if succeeds {
+    is_known(states, cursor, result.start) and is_known(states, cursor, result.end)
+  }
 
   page = pager.page(direction, cursor, request => source.fetch(request))
   prove every passed: Passed<Row> {
@@ -63,12 +66,15 @@ fn run_scan(
   }
 
   claim if succeeds { is_complete(direction, cursor, states, result) }
+  claim if succeeds {
+    is_known(states, cursor, result.start) and is_known(states, cursor, result.end)
+  }
 
   var scan = pager.scan(direction, cursor)
   for _ in 0..most {
     invariant identical(scan.pager, pager) and scan.direction == direction
     invariant identical(scan.origin, cursor) and identical(source.states, states)
-    invariant every row in scan.items { was_in(states, row) }
+    invariant every row in scan.passed { was_in(states, row) }
     invariant every key: RowKey {
       if stays(states, key) and is_ahead(cursor, direction, key) {
         has_match(scan.items, key) or will_reach(scan, key)
@@ -133,5 +139,12 @@ spec fn is_complete(
     if stays(states, key) and is_ahead(cursor, direction, key) {
       has_match(page.items, key) or leads_to(onward(page, direction), direction, key)
     }
+  }
+}
+
+// Whether an edge is the cursor itself, or is beside a row that the source had.
+spec fn is_known(states: [List<Row>], cursor: Cursor<RowKey>, edge: Cursor<RowKey>) -> Bool {
+  edge == cursor or any state in states {
+    any row in state { edge == :before(key_of(row)) or edge == :after(key_of(row)) }
   }
 }
