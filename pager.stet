@@ -27,6 +27,7 @@ pub fn Pager.new(
   batch_size: Count? = none,
   max_fetches: Count? = none,
 ) -> Pager<Item, K> {
+  claim identical(result.key_of, old key_of) and identical(result.filter, old filter)
   claim result.page_size == page_size
   claim result.batch_size == batch_size and result.max_fetches == max_fetches
 
@@ -90,6 +91,9 @@ fn Pager.keys_of(self, rows: [Item]) -> List<K> {
 }
 
 internal fn Pager.matches(self, item: Item) -> Bool {
+  // A pager with no filter keeps every item.
+  claim if @filter is none { result }
+
   keeps = @filter else return true
   keeps(item)
 }

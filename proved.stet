@@ -10,7 +10,10 @@ part proofs/pages
 
 pub data Row { rank: Int, id: Int, is_wanted: Bool, contents: Int }
 pub type RowKey = (Descending<Int>, Ascending<Int>)
-pub data Settings { page_size: Count, batch_size: Count?, max_fetches: Count? }
+
+// What the user passes to `Pager.new`.
+pub data Settings { page_size: Count, filter: Filter, batch_size: Count?, max_fetches: Count? }
+pub type Filter = left_out | is_wanted
 
 // A source whose rows are `states[n]` at its nth fetch, so anything may change between two fetches.
 // Its last state lasts for good.
@@ -26,6 +29,16 @@ pub data Walk { rows: List<Row>, onward: Cursor<RowKey>? }
 
 fn key_of(row: Row) -> RowKey { (Descending(row.rank), Ascending(row.id)) }
 fn is_wanted(row: Row) -> Bool { row.is_wanted }
+
+fn pager_for(settings: Settings) -> Pager<Row, RowKey> {
+  claim is_sample(result, settings.filter)
+
+  Settings { page_size, filter, batch_size, max_fetches } = settings
+  match filter {
+    :left_out => Pager(key_of, page_size, batch_size: batch_size, max_fetches: max_fetches)
+    :is_wanted => Pager(key_of, page_size, is_wanted, batch_size, max_fetches)
+  }
+}
 
 // Gets one page, with a pager that's made from the user's settings.
 pub fn get_page(
@@ -45,7 +58,9 @@ pub fn get_page(
   claim if succeeds { is_ordered(:forward, result.items) }
   claim if succeeds {
     every row in result.items {
-      row.is_wanted and was_in(states, row) and is_ahead(cursor, direction, key_of(row))
+      settings.filter.keeps(row)
+        and was_in(states, row)
+        and is_ahead(cursor, direction, key_of(row))
     }
   }
 
@@ -98,16 +113,17 @@ pub fn get_page(
   // A match that stays is on the page or further on.
   claim if succeeds {
     every key: RowKey {
-      if stays(states, key) and is_ahead(cursor, direction, key) {
-        has_match(result.items, key) or leads_to(onward(result, direction), direction, key)
+      if stays(settings.filter, states, key) and is_ahead(cursor, direction, key) {
+        has_match(settings.filter, result.items, key)
+          or leads_to(onward(result, direction), direction, key)
       }
     }
   }
 
-  pager = Pager(key_of, settings.page_size, is_wanted, settings.batch_size, settings.max_fetches)
+  pager = pager_for(settings)
   match way {
-    :page => call_page(pager, direction, cursor, edit source)
-    :scan(most) => run_scan(pager, most, direction, cursor, edit source)
+    :page => call_page(pager, settings.filter, direction, cursor, edit source)
+    :scan(most) => run_scan(pager, settings.filter, most, direction, cursor, edit source)
   }
 }
 
@@ -138,7 +154,7 @@ pub fn spend_budget(
       or (way is :scan(most) and source.fetches - earlier == most)
   }
 
-  pager = Pager(key_of, settings.page_size, is_wanted, settings.batch_size, settings.max_fetches)
+  pager = pager_for(settings)
   match way {
     :page => {
       page = pager.page(direction, cursor, request => source.fetch(request))
@@ -165,11 +181,13 @@ fn Source.fetch(edit self, request: Request<RowKey>) -> List<Row> {
   claim identical(@states, old @states) and @fetches == old @fetches + 1
   claim is_ordered(request.direction, result)
   claim every row in result { was_in(@states, row) and request.covers(key_of(row)) }
-  claim every key: RowKey {
-    if stays(@states, key) and request.covers(key) {
-      has_match(result, key)
-        or (result.size == request.limit
-          and is_nearer(request.direction, key_of(result[result.size - 1]), key))
+  claim every filter: Filter {
+    every key: RowKey {
+      if stays(filter, @states, key) and request.covers(key) {
+        has_match(filter, result, key)
+          or (result.size == request.limit
+            and is_nearer(request.direction, key_of(result[result.size - 1]), key))
+      }
     }
   }
 
@@ -201,7 +219,7 @@ pub fn walk(
   // Nothing is seen that doesn't belong, or that going on could show again.
   claim if succeeds {
     every row in result.rows {
-      row.is_wanted
+      settings.filter.keeps(row)
         and was_in(states, row)
         and is_ahead(origin, direction, key_of(row))
         and not leads_to(result.onward, direction, key_of(row))
@@ -211,8 +229,8 @@ pub fn walk(
   // A matching row that stays, and keeps its key, has been seen or is still to come.
   claim if succeeds {
     every key: RowKey {
-      if stays(states, key) and is_ahead(origin, direction, key) {
-        has_match(result.rows, key) or leads_to(result.onward, direction, key)
+      if stays(settings.filter, states, key) and is_ahead(origin, direction, key) {
+        has_match(settings.filter, result.rows, key) or leads_to(result.onward, direction, key)
       }
     }
   }
@@ -224,7 +242,7 @@ pub fn walk(
     // What has been seen is in order and behind the cursor, so no later page can repeat it.
     invariant is_ordered(direction, seen)
     invariant every row in seen {
-      row.is_wanted
+      settings.filter.keeps(row)
         and was_in(states, row)
         and is_ahead(origin, direction, key_of(row))
         and not leads_to(next, direction, key_of(row))
@@ -235,8 +253,8 @@ pub fn walk(
     }
 
     invariant every key: RowKey {
-      if stays(states, key) and is_ahead(origin, direction, key) {
-        has_match(seen, key) or leads_to(next, direction, key)
+      if stays(settings.filter, states, key) and is_ahead(origin, direction, key) {
+        has_match(settings.filter, seen, key) or leads_to(next, direction, key)
       }
     }
 
@@ -264,22 +282,26 @@ pub fn walk_unchanging(
   // The joined pages are all the matches between the first cursor and where the walk stopped.
   claim if succeeds {
     result.rows == rows.filter(
-      row => row.is_wanted and is_between(origin, result.onward, direction, key_of(row))
+      row => settings.filter.keeps(row)
+        and is_between(origin, result.onward, direction, key_of(row))
     )
   }
 
   // So from end to end, they're everything that matches.
   claim if succeeds and origin is :outside and result.onward is none {
-    result.rows == rows.filter(is_wanted)
+    result.rows == rows.filter(row => settings.filter.keeps(row))
   }
 
   var source = Source { states: [copy rows] }
   var done = walk(settings, ways, direction, origin, edit source)
   if direction is :backward { done.rows.reverse() }
-  spec wanted =
-    rows.filter(row => row.is_wanted and is_between(origin, done.onward, direction, key_of(row)))
+  spec wanted = rows.filter(
+    row => settings.filter.keeps(row) and is_between(origin, done.onward, direction, key_of(row))
+  )
   prove every row in wanted {
-    stays(source.states, key_of(row)) and has_match(done.rows, key_of(row)) and done.rows.has(row)
+    stays(settings.filter, source.states, key_of(row))
+      and has_match(settings.filter, done.rows, key_of(row))
+      and done.rows.has(row)
   }
 
   proof same_members_sorted(done.rows, wanted, (a, b) => sorts_before(key_of(a), key_of(b)))
@@ -298,18 +320,23 @@ pub fn turn_around(
 ) -> List<Row>? {
   proved require is_ordered(:forward, rows)
   claim succeeds
-  claim if succeeds and result is some(all) { all == rows.filter(is_wanted) }
+  claim if succeeds and result is some(all) {
+    all == rows.filter(row => settings.filter.keeps(row))
+  }
 
   var source = Source { states: [copy rows] }
   page = get_page(settings, way, direction, cursor, edit source)
   earlier = try rest_of(settings, ways, :backward, page.previous(), rows)
   later = try rest_of(settings, ways, :forward, page.next(), rows)
-  spec wanted = rows.filter(is_wanted)
+  spec wanted = rows.filter(row => settings.filter.keeps(row))
   prove every row in page.items { rows.has(row) }
   prove is_ordered(:forward, earlier + page.items)
   all = earlier + page.items + later
   prove is_ordered(:forward, all)
-  prove every row in wanted { stays(source.states, key_of(row)) and all.has(row) }
+  prove every row in wanted {
+    stays(settings.filter, source.states, key_of(row)) and all.has(row)
+  }
+
   proof same_members_sorted(all, wanted, (a, b) => sorts_before(key_of(a), key_of(b)))
   all
 }
@@ -327,10 +354,10 @@ fn rest_of(
   claim if succeeds and result is some(rest) {
     is_ordered(:forward, rest)
       and (every row in rest {
-        rows.has(row) and row.is_wanted and leads_to(cursor, direction, key_of(row))
+        rows.has(row) and settings.filter.keeps(row) and leads_to(cursor, direction, key_of(row))
       })
       and every row in rows {
-        if row.is_wanted and leads_to(cursor, direction, key_of(row)) { rest.has(row) }
+        if settings.filter.keeps(row) and leads_to(cursor, direction, key_of(row)) { rest.has(row) }
       }
   }
 
@@ -350,7 +377,7 @@ pub fn walk_to_the_end(
   claim succeeds
   claim terminates
 
-  pager = Pager(key_of, settings.page_size, is_wanted, settings.batch_size, settings.max_fetches)
+  pager = pager_for(settings)
   var scan = pager.scan(direction, origin)
   loop {
     invariant identical(scan.pager, pager) and scan.direction == direction
@@ -370,7 +397,7 @@ pub fn walk_to_the_end(
 fn fetch(edit scan: Scan<Row, RowKey>, source: [Row]) {
   spec direction = old scan.direction
   spec from = old scan.position
-  proved require is_ordered(:forward, source) and is_sample(scan.pager)
+  proved require is_ordered(:forward, source) and has_sample_key(scan.pager)
   claim succeeds
   claim identical(scan.pager, old scan.pager) and scan.direction == direction
   claim if (old scan).request() is not none {
@@ -451,8 +478,8 @@ spec fn is_beyond_all(
   }
 }
 
-spec fn stays(states: [List<Row>], key: RowKey) -> Bool {
-  every state in states { has_match(state, key) }
+spec fn stays(filter: Filter, states: [List<Row>], key: RowKey) -> Bool {
+  every state in states { has_match(filter, state, key) }
 }
 
 spec fn was_in(states: [List<Row>], row: Row) -> Bool {
@@ -475,12 +502,16 @@ spec fn is_ordered(direction: Direction, rows: [Row]) -> Bool {
   }
 }
 
-spec fn has_match(rows: [Row], key: RowKey) -> Bool {
-  any row in rows { row.is_wanted and key_of(row) == key }
+spec fn Filter.keeps(self, row: Row) -> Bool { self is :left_out or row.is_wanted }
+
+spec fn has_match(filter: Filter, rows: [Row], key: RowKey) -> Bool {
+  any row in rows { filter.keeps(row) and key_of(row) == key }
 }
 
-spec fn is_sample(pager: Pager<Row, RowKey>) -> Bool {
-  every row: Row {
-    pager.key_of(row) == key_of(row) and pager.matches(row) == row.is_wanted
-  }
+spec fn has_sample_key(pager: Pager<Row, RowKey>) -> Bool {
+  every row: Row { pager.key_of(row) == key_of(row) }
+}
+
+spec fn is_sample(pager: Pager<Row, RowKey>, filter: Filter) -> Bool {
+  has_sample_key(pager) and every row: Row { pager.matches(row) == filter.keeps(row) }
 }

@@ -4,44 +4,49 @@ part of proved
 
 fn call_page(
   pager: Pager<Row, RowKey>,
+  filter: Filter,
   direction: Direction,
   cursor: Cursor<RowKey>,
   edit source: Source,
 ) -> Page<Row, RowKey> {
   spec states = old source.states
-  proved require is_sample(pager)
+  proved require is_sample(pager, filter)
   claim succeeds
   claim identical(source.states, states)
-  claim if succeeds { is_sound(direction, cursor, result) }
+  claim if succeeds { is_sound(filter, direction, cursor, result) }
   claim if succeeds {
     every row in result.items { was_in(states, row) }
   }
 
-  claim if succeeds { is_complete(direction, cursor, states, result) }
+  claim if succeeds { is_complete(filter, direction, cursor, states, result) }
   claim if succeeds {
     is_known(states, cursor, result.start) and is_known(states, cursor, result.end)
   }
 
   page = pager.page(direction, cursor, request => source.fetch(request))
   prove every passed: Passed<Row> {
-    if pager.is_page_of(cursor, direction, passed.rows, page) { is_sound(direction, cursor, page) }
+    if pager.is_page_of(cursor, direction, passed.rows, page) {
+      is_sound(filter, direction, cursor, page)
+    }
   } by {
-    page_is_sound(pager, direction, cursor, passed.rows, page)
+    page_is_sound(pager, filter, direction, cursor, passed.rows, page)
   }
 
   // Each direction is stated by itself, so that the prover finds the invariant for `page`'s loop.
   prove if direction is :forward {
     every key: RowKey {
-      if is_ahead(cursor, direction, key) and stays(states, key) {
-        has_match(page.items, key) or (not page.is_last and is_ahead(page.end, direction, key))
+      if is_ahead(cursor, direction, key) and stays(filter, states, key) {
+        has_match(filter, page.items, key)
+          or (not page.is_last and is_ahead(page.end, direction, key))
       }
     }
   }
 
   prove if direction is :backward {
     every key: RowKey {
-      if is_ahead(cursor, direction, key) and stays(states, key) {
-        has_match(page.items, key) or (not page.is_first and is_ahead(page.start, direction, key))
+      if is_ahead(cursor, direction, key) and stays(filter, states, key) {
+        has_match(filter, page.items, key)
+          or (not page.is_first and is_ahead(page.start, direction, key))
       }
     }
   }
@@ -51,21 +56,22 @@ fn call_page(
 
 fn run_scan(
   pager: Pager<Row, RowKey>,
+  filter: Filter,
   most: Size,
   direction: Direction,
   cursor: Cursor<RowKey>,
   edit source: Source,
 ) -> Page<Row, RowKey> {
   spec states = old source.states
-  proved require is_sample(pager)
+  proved require is_sample(pager, filter)
   claim succeeds
   claim identical(source.states, states)
-  claim if succeeds { is_sound(direction, cursor, result) }
+  claim if succeeds { is_sound(filter, direction, cursor, result) }
   claim if succeeds {
     every row in result.items { was_in(states, row) }
   }
 
-  claim if succeeds { is_complete(direction, cursor, states, result) }
+  claim if succeeds { is_complete(filter, direction, cursor, states, result) }
   claim if succeeds {
     is_known(states, cursor, result.start) and is_known(states, cursor, result.end)
   }
@@ -76,8 +82,8 @@ fn run_scan(
     invariant identical(scan.origin, cursor) and identical(source.states, states)
     invariant every row in scan.passed { was_in(states, row) }
     invariant every key: RowKey {
-      if stays(states, key) and is_ahead(cursor, direction, key) {
-        has_match(scan.items, key) or will_reach(scan, key)
+      if stays(filter, states, key) and is_ahead(cursor, direction, key) {
+        has_match(filter, scan.items, key) or will_reach(scan, key)
       }
     }
 
@@ -87,19 +93,20 @@ fn run_scan(
 
   spec passed = scan.passed
   page = scan.finish()
-  proof page_is_sound(pager, direction, cursor, passed, page)
+  proof page_is_sound(pager, filter, direction, cursor, passed, page)
   page
 }
 
 proof fn page_is_sound(
   pager: Pager<Row, RowKey>,
+  filter: Filter,
   direction: Direction,
   cursor: Cursor<RowKey>,
   passed: [Row],
   page: Page<Row, RowKey>,
 ) {
-  require is_sample(pager) and pager.is_page_of(cursor, direction, passed, page)
-  claim is_sound(direction, cursor, page)
+  require is_sample(pager, filter) and pager.is_page_of(cursor, direction, passed, page)
+  claim is_sound(filter, direction, cursor, page)
 
   prove every at in 1..passed.size {
     is_nearer(direction, key_of(passed[at - 1]), key_of(passed[at]))
@@ -107,15 +114,20 @@ proof fn page_is_sound(
 
   prove is_ordered(direction, passed)
   prove is_ordered(direction, passed.filter(row => pager.matches(row)))
-  prove every row in page.items { passed.has(row) and row.is_wanted }
+  prove every row in page.items { passed.has(row) and filter.keeps(row) }
 }
 
 // Nothing is on the page, or is led to, that shouldn't be.
-spec fn is_sound(direction: Direction, cursor: Cursor<RowKey>, page: Page<Row, RowKey>) -> Bool {
+spec fn is_sound(
+  filter: Filter,
+  direction: Direction,
+  cursor: Cursor<RowKey>,
+  page: Page<Row, RowKey>,
+) -> Bool {
   back = onward(page, direction.opposite())
   is_ordered(:forward, page.items)
     and (every row in page.items {
-      row.is_wanted
+      filter.keeps(row)
         and is_ahead(cursor, direction, key_of(row))
         and not is_ahead(page.end, :forward, key_of(row))
         and not is_ahead(page.start, :backward, key_of(row))
@@ -130,14 +142,15 @@ spec fn is_sound(direction: Direction, cursor: Cursor<RowKey>, page: Page<Row, R
 
 // Nothing that stays is skipped.
 spec fn is_complete(
+  filter: Filter,
   direction: Direction,
   cursor: Cursor<RowKey>,
   states: [List<Row>],
   page: Page<Row, RowKey>,
 ) -> Bool {
   every key: RowKey {
-    if stays(states, key) and is_ahead(cursor, direction, key) {
-      has_match(page.items, key) or leads_to(onward(page, direction), direction, key)
+    if stays(filter, states, key) and is_ahead(cursor, direction, key) {
+      has_match(filter, page.items, key) or leads_to(onward(page, direction), direction, key)
     }
   }
 }
