@@ -49,8 +49,14 @@ pub fn Pager.page<Item: Owned, K: SortKey, E>(
 
   claim if succeeds { were_fetched<K, Item>(result.items) }
 
-  // It keeps to its size and its budget, and is only cut short once the budget is spent.
+  // It's never too long, and it's only short at the source's end, or if it was cut short.
   claim if succeeds { result.items.size <= @page_size }
+  claim if succeeds {
+    is_at_end = if direction is :forward { result.is_last } else { result.is_first }
+    result.is_cut_short == (result.items.size < @page_size and not is_at_end)
+  }
+
+  // It keeps to its budget, and is only cut short once that's spent.
   claim if @max_fetches is some(budget) { Request.send.calls.size <= budget }
   claim if succeeds and result.is_cut_short { @max_fetches == Request.send.calls.size }
 

@@ -127,19 +127,20 @@ pub fn get_page(
   }
 }
 
-// Gets one page, and counts its fetches. This is apart from `get_page` because another proof can't
-// build on one that counts calls.
+// Gets one page from any answers at all, right or wrong, and counts its fetches. This is apart from
+// `get_page` because another proof can't build on one that counts calls.
 pub fn spend_budget(
   settings: Settings,
   way: Way,
   direction: Direction,
   cursor: Cursor<RowKey>,
-  edit source: Source,
+  answers: [List<Row>],
+  edit fetches: Size,
 ) -> Page<Row, RowKey> {
-  spec earlier = old source.fetches
+  proved require fetches == 0
 
   // The source gets no more fetches than the user's budget.
-  claim if settings.max_fetches is some(budget) { source.fetches - earlier <= budget }
+  claim if settings.max_fetches is some(budget) { fetches <= budget }
 
   // A page is never too long, and it's only short at the source's end, or if it was cut short.
   claim if succeeds { result.items.size <= settings.page_size }
@@ -150,26 +151,25 @@ pub fn spend_budget(
 
   // It's only cut short once the whole budget is spent, or if the user stops its scan.
   claim if succeeds and result.is_cut_short {
-    (settings.max_fetches is some(budget) and source.fetches - earlier == budget)
-      or (way is :scan(most) and source.fetches - earlier == most)
+    settings.max_fetches == fetches or way == :scan(fetches)
   }
 
   pager = pager_for(settings)
   match way {
     :page => {
-      page = pager.page(direction, cursor, request => source.fetch(request))
-      prove source.fetches == earlier + Request.send.calls.size
+      page = pager.page(direction, cursor, _ => next_answer(answers, edit fetches))
+      prove fetches == Request.send.calls.size
       page
     }
     :scan(most) => {
       var scan = pager.scan(direction, cursor)
       for count in 0..most {
         invariant identical(scan.pager, pager) and scan.direction == direction
-        invariant source.fetches == earlier + count
+        invariant fetches == count
         invariant if settings.max_fetches is some(budget) { scan.fetches_left == budget - count }
 
-        request = scan.request() else break
-        scan.supply(source.fetch(request))
+        if scan.request() is none { break }
+        scan.supply(next_answer(answers, edit fetches))
       }
 
       scan.finish()
@@ -177,8 +177,13 @@ pub fn spend_budget(
   }
 }
 
+fn next_answer(answers: [List<Row>], edit fetches: Size) -> List<Row> {
+  fetches += 1
+  copy answers.get(fetches - 1) else []
+}
+
 fn Source.fetch(edit self, request: Request<RowKey>) -> List<Row> {
-  claim identical(@states, old @states) and @fetches == old @fetches + 1
+  claim identical(@states, old @states)
   claim is_ordered(request.direction, result)
   claim every row in result { was_in(@states, row) and request.covers(key_of(row)) }
   claim every filter: Filter {

@@ -65,6 +65,11 @@ pub inline fn Scan.request(self) -> Request<K>? {
   claim (result is none)
     == (@items.size == @pager.page_size or @progress is :exhausted or @fetches_left == 0)
 
+  // It asks for the user's batch size, which may be the most that the source will give.
+  claim if result is some(request) {
+    request.limit == (@pager.batch_size else (@pager.page_size + 1))
+  }
+
   if @progress is not :short or @fetches_left == 0 { return none }
   Request {
     direction: @direction,
