@@ -42,9 +42,13 @@ pub fn Pager.page<Item: Owned, K: SortKey, E>(
   cursor: Cursor<K>,
   fetch: fn(Request<K>) -> List<Item> fails E,
 ) -> Page<Item, K> fails E | BadAnswer {
-  // The page is made of rows that run on from the cursor, and its items were all fetched.
+  // The page is made of rows that run on from the cursor, and its items were all fetched. It gets
+  // past at least one row, unless there are none.
   claim if succeeds {
-    any passed: Passed<Item> { @is_page_of(cursor, direction, passed.rows, result) }
+    any passed: Passed<Item> {
+      @is_page_of(cursor, direction, passed.rows, result)
+        and (passed.rows.size > 0 or result.is_at_end(direction))
+    }
   }
 
   claim if succeeds { were_fetched<K, Item>(result.items) }
@@ -52,8 +56,7 @@ pub fn Pager.page<Item: Owned, K: SortKey, E>(
   // It's never too long, and it's only short at the source's end, or if it was cut short.
   claim if succeeds { result.items.size <= @page_size }
   claim if succeeds {
-    is_at_end = if direction is :forward { result.is_last } else { result.is_first }
-    result.is_cut_short == (result.items.size < @page_size and not is_at_end)
+    result.is_cut_short == (result.items.size < @page_size and not result.is_at_end(direction))
   }
 
   // It keeps to its budget, and is only cut short once that's spent.
@@ -64,6 +67,7 @@ pub fn Pager.page<Item: Owned, K: SortKey, E>(
   while scan.request() is some(request) {
     invariant identical(scan.pager, self) and scan.direction == direction
     invariant identical(scan.origin, cursor) and were_fetched<K, Item>(scan.items)
+    invariant scan.has_fetched or scan.fetches_left == @max_fetches
     invariant if @max_fetches is some(budget) {
       scan.fetches_left == budget - Request.send.calls.size
     }

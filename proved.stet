@@ -120,6 +120,13 @@ pub fn get_page(
     }
   }
 
+  // The way on is past some row, unless the user stopped the scan before its first fetch.
+  claim if succeeds and way != :scan(0) and onward(result, direction) is some(next) {
+    any state in states {
+      any row in state { is_between(cursor, next, direction, key_of(row)) }
+    }
+  }
+
   pager = pager_for(settings)
   match way {
     :page => call_page(pager, settings.filter, direction, cursor, edit source)
@@ -369,6 +376,30 @@ fn rest_of(
   origin = cursor else return []
   done = walk_unchanging(settings, ways, direction, origin, rows)
   if done.onward is none { done.rows } else { none }
+}
+
+// On an unchanging source, a walk needs at most one page more than there are rows. This returns the
+// cursor that it would go on from.
+pub fn walk_far_enough(
+  settings: Settings,
+  ways: [Way],
+  direction: Direction,
+  origin: Cursor<RowKey>,
+  rows: [Row],
+) -> Cursor<RowKey>? {
+  proved require is_ordered(:forward, rows) and not ways.has(:scan(0))
+  claim succeeds
+  claim if succeeds and ways.size > rows.size { result is none }
+
+  var source = Source { states: [copy rows] }, cursor = origin
+  for pages, way in ways {
+    invariant source.states.size == 1 and source.states[0] == rows
+    invariant pages + rows.count(row => is_ahead(cursor, direction, key_of(row))) <= rows.size
+
+    cursor = try onward(get_page(settings, way, direction, cursor, edit source), direction)
+  }
+
+  cursor
 }
 
 // On an unchanging source, every walk comes to its last page, however small its budget.

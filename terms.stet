@@ -37,6 +37,10 @@ internal spec fn Pager.is_page_of(
   }
 }
 
+spec fn Page.is_at_end(self, direction: Direction) -> Bool {
+  if direction is :forward { @is_last } else { @is_first }
+}
+
 // Whether the rows begin ahead of the cursor, and each is strictly further on than the last.
 spec fn Pager.runs_from(self, cursor: Cursor<K>, direction: Direction, rows: [Item]) -> Bool {
   (rows.size == 0

@@ -23,10 +23,13 @@ fn call_page(
     is_known(states, cursor, result.start) and is_known(states, cursor, result.end)
   }
 
+  claim if succeeds { makes_headway(direction, cursor, result) }
+
   page = pager.page(direction, cursor, request => source.fetch(request))
   prove every passed: Passed<Row> {
     if pager.is_page_of(cursor, direction, passed.rows, page) {
       is_sound(filter, direction, cursor, page)
+        and (passed.rows.size == 0 or makes_headway(direction, cursor, page))
     }
   } by {
     page_is_sound(pager, filter, direction, cursor, passed.rows, page)
@@ -76,8 +79,12 @@ fn run_scan(
     is_known(states, cursor, result.start) and is_known(states, cursor, result.end)
   }
 
+  claim if succeeds and most > 0 { makes_headway(direction, cursor, result) }
+
   var scan = pager.scan(direction, cursor)
-  for _ in 0..most {
+  for count in 0..most {
+    invariant count == 0 or scan.passed.size > 0 or scan.progress is :exhausted
+    invariant count > 0 or scan.request() is not none
     invariant identical(scan.pager, pager) and scan.direction == direction
     invariant identical(scan.origin, cursor) and identical(source.states, states)
     invariant every row in scan.passed { was_in(states, row) }
@@ -107,6 +114,7 @@ proof fn page_is_sound(
 ) {
   require is_sample(pager, filter) and pager.is_page_of(cursor, direction, passed, page)
   claim is_sound(filter, direction, cursor, page)
+  claim if passed.size > 0 { makes_headway(direction, cursor, page) }
 
   prove every at in 1..passed.size {
     is_nearer(direction, key_of(passed[at - 1]), key_of(passed[at]))
@@ -159,5 +167,18 @@ spec fn is_complete(
 spec fn is_known(states: [List<Row>], cursor: Cursor<RowKey>, edge: Cursor<RowKey>) -> Bool {
   edge == cursor or any state in states {
     any row in state { edge == :before(key_of(row)) or edge == :after(key_of(row)) }
+  }
+}
+
+// Whether the way on, if there is one, is just past a key that was ahead of the cursor.
+spec fn makes_headway(
+  direction: Direction,
+  cursor: Cursor<RowKey>,
+  page: Page<Row, RowKey>,
+) -> Bool {
+  next = onward(page, direction) else return true
+  match next {
+    :outside => false
+    :before(key) | :after(key) => is_between(cursor, next, direction, key)
   }
 }
