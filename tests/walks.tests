@@ -1,72 +1,223 @@
-// Whole walks, against a model that uses neither the package's order nor its `select`.
-import keyset { Ascending, Cursor, Descending, Direction, Page, Pager, Request }
+// Whole walks against a model, for several types of key. Every cursor goes through its token.
+import bytes { Anywhere, Bytes }
+import keyset { Ascending, Bound, Cursor, Descending, Direction, Page, Pager, Request, SortKey }
+import ./model { Change, Id, Listing, Rank, Row, apply, names, table_of }
 
-// With so few values, ranks often tie, and changes often hit the cursor's own row.
-type Rank = Int where 0 <= it <= 2
-type Id = Int where 0 <= it <= 11
 type Small = Int where 1 <= it <= 4
 
-data Row { id: Id, rank: Rank, is_wanted: Bool }
-type RowKey = (Descending<Rank>, Ascending<Id>)
+data Settings {
+  page_size: Small,
+  has_filter: Bool,
+  batch_size: Small?,
+  max_fetches: Small?,
+  direction: Direction,
 
-// `put` inserts a row, or replaces the one that has its id.
-type Change = put(Row) | delete(Id)
-
-data Settings { page_size: Small, batch_size: Small?, max_fetches: Small?, direction: Direction }
-
-fn key_of(row: Row) -> RowKey { (Descending(row.rank), Ascending(row.id)) }
-fn is_wanted(row: Row) -> Bool { row.is_wanted }
-
-// The model's order: a number that grows as the walk goes on.
-fn distance(rank: Int, id: Int, direction: Direction) -> Int {
-  forward = id - 100 * rank
-  if direction is :forward { forward } else { -forward }
+  // How many rows the source adds to each answer, beyond its limit.
+  surplus: Small?,
 }
 
-fn apply(edit table: List<Row>, change: Change) {
-  match change {
-    :put(row) => {
-      table.retain(other => other.id != row.id)
-      table.push(row)
+// `changes[n]` comes after the nth fetch. `landmark` only lends its key, and needn't be a row.
+data Trial {
+  rows: List<Row>,
+  settings: Settings,
+  changes: List<List<Change>>,
+  landmark: Row,
+  limit: Int,
+} where limit >= 1
+
+type TwoPartKey = (Descending<Rank>, Ascending<Id>)
+
+fn by_rank(row: Row) -> TwoPartKey { (Descending(row.rank), Ascending(row.id)) }
+fn rank_place(key: TwoPartKey) -> Int { -100 * key.0.value + key.1.value }
+
+test "walks by a key of two integers" (trial: Trial) {
+  check_walks(Listing { key_of: by_rank, place_of: rank_place }, trial)
+}
+
+type ThreePartKey = (Ascending<Text>, Descending<Rank>, Descending<Id>)
+
+fn by_name(row: Row) -> ThreePartKey {
+  (Ascending(names[row.name]), Descending(row.rank), Descending(row.id))
+}
+
+fn name_place(key: ThreePartKey) -> Int {
+  1000 * index_of(key.0.value) - 100 * key.1.value - key.2.value
+}
+
+fn index_of(name: Text) -> Int { names.find(name) else panic("no row has this name") }
+
+test "walks by a key of three parts, with a text" (trial: Trial) {
+  check_walks(Listing { key_of: by_name, place_of: name_place }, trial)
+}
+
+type FourPartKey = (Descending<Bool>, Ascending<Moment>, Descending<Text>, Ascending<Id>)
+
+fn pinned_first(row: Row) -> FourPartKey {
+  (
+    Descending(row.is_pinned),
+    Ascending(Moment.epoch() + 1us * row.rank),
+    Descending(names[row.name]),
+    Ascending(row.id),
+  )
+}
+
+fn pinned_place(key: FourPartKey) -> Int {
+  pin = if key.0.value { -10_000 } else { 0 }
+  pin + 1000 * key.1.value.micros() - 100 * index_of(key.2.value) + key.3.value
+}
+
+test "walks by a key of four parts, with a Bool, a time and a text" (trial: Trial) {
+  check_walks(Listing { key_of: pinned_first, place_of: pinned_place }, trial)
+}
+
+// "B" and "b" are different values that tie.
+data AnyCase is Bytes { name: Text }
+
+AnyCase is SortKey {
+  fn precedes(self, other: Self) -> Bool { @name.lower_ascii() < other.name.lower_ascii() }
+}
+
+type NestedKey = (AnyCase, TwoPartKey)
+
+fn by_name_in_any_case(row: Row) -> NestedKey { (AnyCase { name: names[row.name] }, by_rank(row)) }
+
+fn any_case_place(key: NestedKey) -> Int {
+  1000 * index_of(key.0.name.lower_ascii()) + rank_place(key.1)
+}
+
+test "walks by a nested key, with an order of the user's own" (trial: Trial) {
+  check_walks(Listing { key_of: by_name_in_any_case, place_of: any_case_place }, trial)
+}
+
+fn check_walks<K: SortKey + Bytes<Anywhere>>(listing: Listing<K>, trial: Trial) {
+  table = table_of(trial.rows)
+  check_unchanging(listing, trial.settings, table)
+  check_turning_around(listing, trial.settings, table)
+  check_jumping(listing, trial.settings, table, trial.landmark)
+  check_changing(listing, trial.settings, table, trial.changes)
+  check_deleting_the_cursor(listing, trial.settings, table)
+  check_select(listing, table, trial.landmark, trial.limit)
+}
+
+// On an unchanging source, the joined pages are everything, sorted and filtered.
+fn check_unchanging<K: SortKey + Bytes<Anywhere>>(
+  listing: Listing<K>,
+  settings: Settings,
+  table: [Row],
+) {
+  expect rows_from(listing, settings, settings.direction, :outside, table)
+    == matches(listing, settings, table)
+}
+
+// From any page, the walks each way and the page itself add up to everything.
+fn check_turning_around<K: SortKey + Bytes<Anywhere>>(
+  listing: Listing<K>,
+  settings: Settings,
+  table: [Row],
+) {
+  for page in walk(listing, settings, :outside, request => listing.answer(table, request)) {
+    earlier = rows_from(listing, settings, :backward, page.start, table)
+    later = rows_from(listing, settings, :forward, page.end, table)
+    expect earlier + page.items + later == matches(listing, settings, table)
+    if page.is_first { expect earlier.is_empty() }
+    if page.is_last { expect later.is_empty() }
+  }
+}
+
+// A cursor at any key splits the matches in two.
+fn check_jumping<K: SortKey + Bytes<Anywhere>>(
+  listing: Listing<K>,
+  settings: Settings,
+  table: [Row],
+  landmark: Row,
+) {
+  key = listing.key_of(landmark)
+  place = listing.place(landmark)
+  all = matches(listing, settings, table)
+  for (cursor, first_later) in [(Cursor.before(key), place), (Cursor.after(key), place + 1)] {
+    split = all.count(row => listing.place(row) < first_later)
+    expect rows_from(listing, settings, :backward, cursor, table) == all[..split]
+    expect rows_from(listing, settings, :forward, cursor, table) == all[split..]
+  }
+}
+
+// A row that stays is seen exactly once, though the source changes after every fetch.
+fn check_changing<K: SortKey + Bytes<Anywhere>>(
+  listing: Listing<K>,
+  settings: Settings,
+  original: [Row],
+  changes: [List<Change>],
+) {
+  var table = copy original, stayers = matches(listing, settings, table), fetches = 0
+  seen = joined(walk(listing, settings, :outside, request => {
+    stayers.retain(row => table.has(row))
+    found = listing.answer(table, request)
+    if fetches < changes.size {
+      for change in changes[fetches] { apply(edit table, change) }
     }
-    :delete(id) => table.retain(other => other.id != id)
-  }
-}
 
-fn table_of(rows: [Row]) -> List<Row> {
-  var table = List<Row>()
-  for row in rows { apply(edit table, :put(row)) }
-  table
-}
+    fetches += 1
+    found
+  }))
 
-fn answer(table: [Row], request: Request<RowKey>) -> List<Row> {
-  direction = request.direction
-  nearest = match request.bound {
-    :unbounded => Int.min_value()
-    :including((rank, id)) => distance(rank.value, id.value, direction)
-    :excluding((rank, id)) => distance(rank.value, id.value, direction) + 1
+  for row in stayers {
+    expect seen.count(other => other.id == row.id) == 1 and seen.has(row)
   }
 
-  rows = table.filter(row => distance(row.rank, row.id, direction) >= nearest)
-  copy rows.sorted_by(row => distance(row.rank, row.id, direction)).first_items(request.limit)
+  expect seen == matches(listing, settings, seen)
+}
+
+// No row is missed when the cursor's own row is deleted before every fetch.
+fn check_deleting_the_cursor<K: SortKey + Bytes<Anywhere>>(
+  listing: Listing<K>,
+  settings: Settings,
+  original: [Row],
+) {
+  var table = copy original
+  seen = joined(walk(listing, settings, :outside, request => {
+    if request.bound is :excluding(key) {
+      table.retain(row => listing.place(row) != listing.place_of(key))
+    }
+
+    listing.answer(table, request)
+  }))
+
+  expect seen == matches(listing, settings, original)
+}
+
+// `select` answers as the model does.
+fn check_select<K: SortKey>(listing: Listing<K>, table: [Row], landmark: Row, limit: Int) {
+  key = listing.key_of(landmark)
+  for direction in Direction.all {
+    for bound in [Bound<K>.unbounded, :including(key), :excluding(key)] {
+      request = Request { direction, bound, limit }
+      expect request.select(listing.sorted(table), listing.key_of) == listing.answer(table, request)
+    }
+  }
 }
 
 // Walks from a cursor to the end, and checks each page's size and budget on the way. The pages are
 // returned in sort order.
-fn walk(
+fn walk<K: SortKey + Bytes<Anywhere>>(
+  listing: Listing<K>,
   settings: Settings,
-  origin: Cursor<RowKey>,
-  fetch: fn(Request<RowKey>) -> List<Row>,
-) -> List<Page<Row, RowKey>> {
-  Settings { page_size, batch_size, max_fetches, direction } = settings
-  pager =
-    Pager(key_of, page_size, filter: is_wanted, batch_size: batch_size, max_fetches: max_fetches)
-  var pages = List<Page<Row, RowKey>>(), onward: Cursor<RowKey>? = origin
+  origin: Cursor<K>,
+  fetch: fn(Request<K>) -> List<Row>,
+) -> List<Page<Row, K>> {
+  Settings { page_size, has_filter, batch_size, max_fetches, direction, surplus } = settings
+  pager = if has_filter {
+    Pager(listing.key_of, page_size, is_wanted, batch_size, max_fetches)
+  } else {
+    Pager(listing.key_of, page_size, batch_size: batch_size, max_fetches: max_fetches)
+  }
+
+  var pages = List<Page<Row, K>>(), onward: Cursor<K>? = origin
   while onward is some(cursor) {
+    token = cursor.encode("rows")
     var fetches = 0
-    page = pager.page(direction, cursor, request => {
+    page = pager.page(direction, Cursor<K>.decode(token, "rows"), request => {
       fetches += 1
-      fetch(request)
+      fetch(Request { ..request, limit: request.limit + (surplus else 0) })
     })
 
     onward = if direction is :forward { page.next() } else { page.previous() }
@@ -80,82 +231,29 @@ fn walk(
   pages
 }
 
-fn joined(pages: [Page<Row, RowKey>]) -> List<Row> { pages.flat_map(page => copy page.items) }
-
-fn sorted_and_filtered(table: [Row]) -> List<Row> {
-  table.filter(row => row.is_wanted).sorted_by(row => (-row.rank, row.id))
-}
-
-test "on an unchanging source, the joined pages are everything, sorted and filtered" (
-  rows: List<Row>,
+fn rows_from<K: SortKey + Bytes<Anywhere>>(
+  listing: Listing<K>,
   settings: Settings,
-) {
-  table = table_of(rows)
-  expect joined(walk(settings, :outside, request => answer(table, request)))
-    == sorted_and_filtered(table)
-}
-
-test "from any page, the walks each way and the page itself add up to everything" (
-  rows: List<Row>,
-  settings: Settings,
-) {
-  table = table_of(rows)
-  for page in walk(settings, :outside, request => answer(table, request)) {
-    earlier = walk(
-      Settings { ..settings, direction: :backward },
-      page.start,
-      request => answer(table, request),
+  direction: Direction,
+  cursor: Cursor<K>,
+  table: [Row],
+) -> List<Row> {
+  joined(
+    walk(
+      listing,
+      Settings { ..settings, direction },
+      cursor,
+      request => listing.answer(table, request),
     )
-    later = walk(
-      Settings { ..settings, direction: :forward },
-      page.end,
-      request => answer(table, request),
-    )
-    expect joined(earlier) + page.items + joined(later) == sorted_and_filtered(table)
-    if page.is_first { expect joined(earlier).is_empty() }
-    if page.is_last { expect joined(later).is_empty() }
-  }
+  )
 }
 
-test "a row that stays is seen exactly once, though the source changes after every fetch" (
-  rows: List<Row>,
-  settings: Settings,
-  changes: List<List<Change>>,
-) {
-  var table = table_of(rows), stayers = table.filter(row => row.is_wanted), fetches = 0
-  seen = joined(walk(settings, :outside, request => {
-    stayers.retain(row => table.has(row))
-    found = answer(table, request)
-    if fetches < changes.size {
-      for change in changes[fetches] { apply(edit table, change) }
-    }
-
-    fetches += 1
-    found
-  }))
-
-  for row in stayers {
-    expect seen.count(other => other.id == row.id) == 1 and seen.has(row)
-  }
-
-  expect seen == sorted_and_filtered(seen)
+fn joined<K: SortKey>(pages: [Page<Row, K>]) -> List<Row> {
+  pages.flat_map(page => copy page.items)
 }
 
-test "no row is missed when the cursor's own row is deleted before every fetch" (
-  rows: List<Row>,
-  settings: Settings,
-) {
-  original = table_of(rows)
-  var table = copy original
-  seen = joined(walk(settings, :outside, request => {
-    if request.bound is :excluding((_, id)) { apply(edit table, :delete(id.value)) }
-    answer(table, request)
-  }))
+fn is_wanted(row: Row) -> Bool { row.is_wanted }
 
-  expect seen == sorted_and_filtered(original)
-}
-
-test "select answers as the model does" (rows: List<Row>, request: Request<RowKey>) {
-  table = table_of(rows).sorted_by(row => (-row.rank, row.id))
-  expect request.select(table, key_of) == answer(table, request)
+fn matches<K: SortKey>(listing: Listing<K>, settings: Settings, table: [Row]) -> List<Row> {
+  listing.sorted(table.filter(row => row.is_wanted or not settings.has_filter))
 }
