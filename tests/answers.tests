@@ -1,5 +1,7 @@
 // What happens when a source answers wrongly.
 import keyset { BadAnswer, Pager }
+import sim
+import tasks
 import ./numbers { key_of }
 
 test "a source that includes the cursor's own row is caught" {
@@ -27,6 +29,15 @@ test "a refused answer can be followed by a good one" {
 test "rows beyond the limit are accepted" {
   page = Pager(key_of, 2).page(:forward, :outside, _ => [1, 2, 3, 4, 5, 6])
   expect page.items == [1, 2] and page.next() == :after(key_of(2))
+}
+
+test "rows for a scan that has no request are the caller's bug" {
+  sim.allow_panics(1)
+  expect tasks.isolated(() => {
+    var scan = Pager(key_of, 2).scan(:forward, :outside)
+    scan.supply([1, 2, 3])
+    scan.supply([4])
+  }) fails tasks.StopReport { .. }
 }
 
 fn message(problem: BadAnswer) -> Text { "{problem}" }

@@ -23,6 +23,25 @@ test "a page that the last allowed fetch fills isn't cut short" {
   expect page.items == [3, 6] and not page.is_cut_short
 }
 
+test "a refused answer doesn't count against the budget" {
+  var scan = Pager(key_of, 2, filter: is_multiple(_, 10), max_fetches: 1).scan(:forward, :outside)
+  expect scan.supply([2, 1, 3]) fails :out_of_order(1)
+  scan.supply([1, 2, 3])
+  expect scan.request() is none and scan.finish().next() == :after(key_of(3))
+}
+
+test "the largest sizes and budget don't overflow" {
+  most = Size.largest()
+  pager = Pager(key_of, most, batch_size: each(none, most), max_fetches: most)
+  page = page_of(pager, each(:forward, :backward), :outside, one_to(3))
+  expect page.items == one_to(3) and page.is_first and page.is_last
+}
+
+test "with no budget, one page can take any number of fetches" {
+  pager = Pager(key_of, 1, filter: is_multiple(_, 70_000), batch_size: 1)
+  expect page_of(pager, :forward, :outside, one_to(70_000)).items == [70_000]
+}
+
 test "a scan that's finished early keeps what it has found" {
   var scan = Pager(key_of, 2, filter: is_multiple(_, 2)).scan(:forward, :outside)
   scan.supply([1, 2, 3])

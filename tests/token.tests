@@ -33,6 +33,12 @@ test "the format stays the same" {
   expect Cursor<OrderKey>.decode("36x7bGFigaihHgCAmCgXZQaBHrgYKg", "orders") == sample
 }
 
+test "the format stays the same for the other cursors, and for text" {
+  expect Cursor<OrderKey>.outside.encode("orders") == "SFhzxm8"
+  cursor = Cursor.before((Ascending<Text>("é"), Descending(true), Descending(-7)))
+  expect cursor.encode("orders") == "TAoOJmJjgR64QsOpgaihAYGooSY"
+}
+
 test "another listing's token is refused" {
   expect Cursor<OrderKey>.decode(sample.encode("orders"), "refunds") fails BadToken {}
 }
@@ -63,6 +69,13 @@ test "a forged token is refused unless it holds a cursor" {
   checksum = crc.crc32(0, "orders{payload}")
   token = codec.base64_url(concat([checksum.be_bytes(), payload]))
   expect Cursor<OrderKey>.decode(token, "orders") fails BadToken {}
+}
+
+type Percent = Int where 0 <= it <= 100
+
+test "a token whose key is outside its type's range is refused" {
+  token = Cursor.after(Ascending(101)).encode("scores")
+  expect Cursor<Ascending<Percent>>.decode(token, "scores") fails BadToken {}
 }
 
 test "other text is refused" (text: Text) {
