@@ -171,8 +171,6 @@ pub fn spend_budget(
     :scan(most) => {
       var scan = pager.scan(direction, cursor)
       for count in 0..most {
-        invariant identical(scan.pager, pager) and scan.direction == direction
-        invariant fetches == count
         invariant if settings.max_fetches is some(budget) { scan.fetches_left == budget - count }
 
         if scan.request() is none { break }
@@ -249,8 +247,6 @@ pub fn walk(
 
   var seen = List<Row>(), next: Cursor<RowKey>? = origin
   for way in ways {
-    invariant identical(source.states, states)
-
     // What has been seen is in order and behind the cursor, so no later page can repeat it.
     invariant is_ordered(direction, seen)
     invariant every row in seen {
@@ -264,6 +260,7 @@ pub fn walk(
       if leads_to(next, direction, key) { is_ahead(origin, direction, key) }
     }
 
+    // No page skips a match that stays.
     invariant every key: RowKey {
       if stays(settings.filter, states, key) and is_ahead(origin, direction, key) {
         has_match(settings.filter, seen, key) or leads_to(next, direction, key)
@@ -310,11 +307,6 @@ pub fn walk_unchanging(
   spec wanted = rows.filter(
     row => settings.filter.keeps(row) and is_between(origin, done.onward, direction, key_of(row))
   )
-  prove every row in wanted {
-    stays(settings.filter, source.states, key_of(row))
-      and has_match(settings.filter, done.rows, key_of(row))
-      and done.rows.has(row)
-  }
 
   proof same_members_sorted(done.rows, wanted, (a, b) => sorts_before(key_of(a), key_of(b)))
   done
@@ -393,7 +385,6 @@ pub fn walk_far_enough(
 
   var source = Source { states: [copy rows] }, cursor = origin
   for pages, way in ways {
-    invariant source.states.size == 1 and source.states[0] == rows
     invariant pages + rows.count(row => is_ahead(cursor, direction, key_of(row))) <= rows.size
 
     cursor = try onward(get_page(settings, way, direction, cursor, edit source), direction)

@@ -85,8 +85,6 @@ fn run_scan(
   for count in 0..most {
     invariant count == 0 or scan.passed.size > 0 or scan.progress is :exhausted
     invariant count > 0 or scan.request() is not none
-    invariant identical(scan.pager, pager) and scan.direction == direction
-    invariant identical(scan.origin, cursor) and identical(source.states, states)
     invariant every row in scan.passed { was_in(states, row) }
     invariant every key: RowKey {
       if stays(filter, states, key) and is_ahead(cursor, direction, key) {
@@ -115,10 +113,6 @@ proof fn page_is_sound(
   require is_sample(pager, filter) and pager.is_page_of(cursor, direction, passed, page)
   claim is_sound(filter, direction, cursor, page)
   claim if passed.size > 0 { makes_headway(direction, cursor, page) }
-
-  prove every at in 1..passed.size {
-    is_nearer(direction, key_of(passed[at - 1]), key_of(passed[at]))
-  }
 
   prove is_ordered(direction, passed)
   prove is_ordered(direction, passed.filter(row => pager.matches(row)))
