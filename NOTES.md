@@ -17,6 +17,7 @@
 - Cursors move past the rows that the filter rejected, so a page's edge may be beyond its last item.
 - A full page never costs another fetch just to learn whether it's the last.
 - Both edges of an empty source's page are `:outside`, so polling in either direction finds whatever is added.
+- A scan that's finished before any fetch has its cursor as both edges. If that's `:outside`, each edge leads to the whole source, though `previous()` or `next()` offers only the way on.
 - An answer may have more rows than the request's limit. A refused answer doesn't count against the budget.
 - Supplying rows to a scan that has no request is the caller's bug, and panics.
 - An item whose key changes during a walk may be missed, or seen again under its new key.

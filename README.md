@@ -81,11 +81,33 @@ For `:including`, compare the id with `>=` or `<=`. For `:unbounded`, leave out 
 Each answer is checked at run time, and fails with `BadAnswer` if its rows are out of range, out of order or tied. That can't catch a row that the source left out, or a tie that falls between two answers.
 
 ## What's proved
-The proofs are for a sample listing (proved.stet), whose key is a descending and an ascending integer, with any filter, sizes and budget. Its walks use a scan, in either direction, and its source answers as `select` does.
-- However the source changes between fetches, a walk that reaches its last page has seen every matching item ahead of its first cursor that stayed present and kept its key. It has seen no key twice or out of order, and nothing that didn't match or was never there.
-- On an unchanging source, the walk does reach its last page, and from `:outside` the joined pages equal the filtered source.
-- A page never has more than `page_size` items. A scan keeps asking until its page is full or the source or the budget runs out, and takes no more answers than the budget.
-- A correct answer is never refused, and one that's refused changes nothing.
-- A cursor comes back from its token.
+The laws in proved.stet are about a sample listing, whose key is a descending and an ascending integer. They hold with any filter or none, for any sizes and budget given to `Pager(…)`, in either direction and from any cursor. Each page may come from `pager.page`, or from a scan that's finished at any point. The source answers as `select` does.
 
-These are only tested: other types of key, pagers with no filter, whole walks through `pager.page`, turning around at a page's edge, polling for new items, and refusing bad tokens.
+**However the source changes between fetches:**
+- Wherever a walk stops, it has seen no key twice or out of order, and nothing that didn't match, was never there or was behind its first cursor. Going on can't lead to a key that it has seen.
+- Each matching item ahead of the first cursor that stayed present and kept its key has been seen, or is ahead of the cursor that the walk would go on from. So by the last page, it has been seen.
+- A page's way back leads to every key behind its cursor, and neither edge leads to the page's own items. There's a way back unless the cursor was `:outside`.
+- A page's `end` leads to any key that's after its cursor and all the rows that the source has had, and its `start` to any that's before them.
+- No answer is refused.
+
+**On a source that doesn't change:**
+- The joined pages are exactly the matches between the first cursor and where the walk stopped. From `:outside` to the last page, that's the whole filtered source.
+- Any page, and the whole walks each way from `previous()` and `next()`, add up to the filtered source.
+- A walk takes at most one page more than the source has rows, so long as no scan is finished before its first fetch.
+
+**Whatever the source answers:**
+- A page takes no more fetches than `max_fetches`, not counting a scan's refused answers, and has no more than `page_size` items.
+- A page is only short if it's the walk's last or was cut short. It's only cut short once its whole budget is spent, or if you finish its scan early.
+- A scan's request asks for `batch_size` rows, or else `page_size + 1`. `supply` refuses just the answers that are out of range, out of order or tied, and a refusal changes nothing.
+
+A cursor comes back from its token. That's also proved for one key of three parts and one of four, each with a text part, and so is the way that those two sort.
+
+**Only tested:**
+- Whole walks by other types of key. They're compared with a model, through tokens, for keys of three and four parts with texts, Bools and times, and for a nested key with a `SortKey` of the user's own.
+- Walks whose answers have more rows than the limit.
+- That a call of `pager.page` returns. The same loop, written out with a scan, is proved to end on a source that doesn't change. With no budget, a source that keeps growing can keep it going, and that's the loop that `stet add` mentions.
+- That `pager.page` passes on a `BadAnswer`, or your own failure.
+- The token's format, tokens for other types of key, and refusing bad tokens.
+- That another program can add the package and run the examples above (test/readme_example.sh).
+
+**Checked at run time:** the range and order of each answer, and that `supply` is only called while there's a request. That's the package's one `panic`. Nothing checks that your source leaves no row out, or that a `SortKey` of your own is a consistent order.

@@ -1,4 +1,4 @@
-// Laws about whole walks. This file is only here for its proofs, and users can't import it.
+// Laws about pages and walks. This file is only here for its proofs, and users can't import it.
 //
 // The laws are about one sample listing: rows by falling rank and then by rising id. Each row says
 // whether it passes the filter, which stands for any filter.

@@ -54,3 +54,8 @@ test "a scan that's finished before any fetch stays where it was" {
   page = Pager(key_of, 2).scan(:forward, :after(key_of(7))).finish()
   expect page.items.is_empty() and page.is_cut_short and page.next() == :after(key_of(7))
 }
+
+test "from outside, a scan that's finished before any fetch only leads onward" {
+  page = Pager(key_of, 2).scan(:forward, :outside).finish()
+  expect page.start is :outside and page.previous() is none and page.next() == :outside
+}
