@@ -46,6 +46,8 @@ A key is an `Ascending` or `Descending` value, or a tuple of two to four keys. N
 | `batch_size` | Optional. The rows that each request asks for, by default `page_size + 1`. |
 | `max_fetches` | Optional. The most requests for one page. Without it, a selective filter may scan the whole source. |
 
+Making a pager may copy the arguments that its functions carry, and getting a page never does. So if they're large, make one pager for the whole walk. A pager can't be a `const`, so have a function return it.
+
 `pager.page(direction, cursor, fetch)` calls your closure for each request, and passes its failures on. To make the requests yourself, use a scan, which you can `finish` early, such as at a deadline:
 
 ```stet
@@ -107,6 +109,7 @@ A cursor comes back from its token. That's also proved for one key of three part
 - Walks whose answers have more rows than the limit.
 - That a call of `pager.page` returns. The same loop, written out with a scan, is proved to end on a source that doesn't change. With no budget, a source that keeps growing can keep it going, and that's the loop that `stet add` mentions.
 - That `pager.page` passes on a `BadAnswer`, or your own failure.
+- That a page allocates no more when the key or the filter carries a lot of data.
 - The token's format, tokens for other types of key, and refusing bad tokens.
 - That another program can add the package and run the examples above (test/readme_example.sh).
 

@@ -6,12 +6,14 @@ pub type Count = Size where it >= 1
 
 // A pager holds no position, so one can serve any number of walks.
 pub type Pager<Item: Owned, K: SortKey> {
-  internal readonly key_of: fn(Item) -> K,
+  // Each scan has a copy of its pager, and these may carry any amount of data, so they're shared.
+  functions: Frozen<Functions<Item, K>>,
   internal readonly page_size: Count,
-  filter: (fn(Item) -> Bool)?,
   batch_size: Count?,
   max_fetches: Count?,
 }
+
+type Functions<Item: Owned, K: SortKey> { key_of: fn(Item) -> K, filter: (fn(Item) -> Bool)? }
 
 // `filter` keeps the items for which it returns true.
 //
@@ -27,11 +29,12 @@ pub fn Pager.new(
   batch_size: Count? = none,
   max_fetches: Count? = none,
 ) -> Pager<Item, K> {
-  claim identical(result.key_of, old key_of) and identical(result.filter, old filter)
+  claim identical(result.functions.key_of, old key_of)
+  claim identical(result.functions.filter, old filter)
   claim result.page_size == page_size
   claim result.batch_size == batch_size and result.max_fetches == max_fetches
 
-  Pager { key_of, page_size, filter, batch_size, max_fetches }
+  Pager { functions: Frozen.of(Functions { key_of, filter }), page_size, batch_size, max_fetches }
 }
 
 // Returns the page that lies next to a cursor, calling `fetch` for its rows. To make the requests
@@ -94,6 +97,8 @@ fn Pager.rows_per_fetch(self) -> Int {
   if @batch_size is some(size) { size } else { @page_size + 1 }
 }
 
+internal fn Pager.key_of(self, item: Item) -> K { @functions.key_of(item) }
+
 fn Pager.keys_of(self, rows: [Item]) -> List<K> {
   claim result.size == rows.size
 
@@ -102,8 +107,8 @@ fn Pager.keys_of(self, rows: [Item]) -> List<K> {
 
 internal fn Pager.matches(self, item: Item) -> Bool {
   // A pager with no filter keeps every item.
-  claim if @filter is none { result }
+  claim if @functions.filter is none { result }
 
-  keeps = @filter else return true
+  keeps = @functions.filter else return true
   keeps(item)
 }

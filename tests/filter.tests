@@ -1,3 +1,4 @@
+import cores
 import keyset { Bound, Pager, Request }
 import ./numbers { NumberKey, is_multiple, key_of, one_to, page_of }
 
@@ -39,4 +40,15 @@ test "a source that caps its answers can fill a larger page" {
   })
 
   expect page.items == one_to(7) and not page.is_last
+}
+
+test "several callers can use one pager and its filter at the same time" {
+  pager = Pager(key_of, 2, filter: is_multiple(_, 5))
+  simulate(only: [], () => {
+    pages = cores.map([0, 5, 10], passed => {
+      page_of(pager, :forward, :after(key_of(passed)), one_to(20)).items
+    })
+
+    expect pages == [[5, 10], [10, 15], [15, 20]]
+  })
 }
