@@ -101,6 +101,7 @@ The laws in proved.stet are about a sample listing, whose key is a descending an
 - A page takes no more fetches than `max_fetches`, not counting a scan's refused answers, and has no more than `page_size` items.
 - A page is only short if it's the walk's last or was cut short. It's only cut short once its whole budget is spent, or if you finish its scan early.
 - A scan's request asks for `batch_size` rows, or else `page_size + 1`. `supply` refuses just the answers that are out of range, out of order or tied, and a refusal changes nothing.
+- Getting a page can't panic, unless `supply` is called while there's no request.
 
 A cursor comes back from its token. That's also proved for one key of three parts and one of four, each with a text part, and so is the way that those two sort.
 

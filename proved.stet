@@ -4,6 +4,7 @@
 // whether it passes the filter, which stands for any filter.
 import ./keyset {
   Ascending, Count, Cursor, Descending, Direction, Page, Pager, Passed, Request, Scan, SortKey,
+  supplied_unasked,
 }
 
 part proofs/pages
@@ -185,6 +186,32 @@ pub fn spend_budget(
 fn next_answer(answers: [List<Row>], edit fetches: Size) -> List<Row> {
   fetches += 1
   copy answers.get(fetches - 1) else []
+}
+
+// The other laws are about calls that return. This one gets a page from any answers at all, and
+// rules out every panic but the one for supplying a scan that has no request.
+pub fn page_safely(
+  settings: Settings,
+  way: Way,
+  direction: Direction,
+  cursor: Cursor<RowKey>,
+  edit answers: List<List<Row>>,
+) -> Page<Row, RowKey> {
+  claim never panics except [supplied_unasked]
+
+  pager = pager_for(settings)
+  match way {
+    :page => pager.page(direction, cursor, _ => answers.pop() else [])
+    :scan(most) => {
+      var scan = pager.scan(direction, cursor)
+      for _ in 0..most {
+        if scan.request() is none { break }
+        scan.supply(answers.pop() else [])
+      }
+
+      scan.finish()
+    }
+  }
 }
 
 fn Source.fetch(edit self, request: Request<RowKey>) -> List<Row> {

@@ -90,7 +90,7 @@ pub fn Scan.supply(edit self, take rows: List<Item>) fails BadAnswer {
     any count in 0..=(old rows).size { @follows(old self, old rows, count) }
   }
 
-  request = @request() else panic("rows were supplied to a scan that had no request")
+  request = @request() else supplied_unasked()
   keys = @pager.keys_of(rows)
   request.check(keys)
 
@@ -129,6 +129,11 @@ pub fn Scan.supply(edit self, take rows: List<Item>) fails BadAnswer {
   } else if @items.size == @pager.page_size {
     @progress = :full
   }
+}
+
+// This has a name so that `page_safely` can allow it, and no other panic.
+internal fn supplied_unasked() -> never {
+  panic("rows were supplied to a scan that had no request")
 }
 
 // Whether this is the scan that comes of dealing with the first `count` rows of an answer. It has
