@@ -63,10 +63,10 @@ A cursor is a gap in the order, and leads either way: `:before(key)`, `:after(ke
 |-|-|
 | `items` | The matches, always in sort order. |
 | `next()`, `previous()` | The cursor to go `:forward` or `:backward` from, or none if the page is known to be at that end (`is_last`, `is_first`). The page that it leads to may be empty. |
-| `end`, `start` | The same cursors, even at an end. Poll from them for items that are added later. |
+| `end`, `start` | The same cursors, even at an end. Poll from them for items that are added later. If a scan from `:outside` was finished before any fetch, both lead to the whole source, so get that page again first. |
 | `is_cut_short` | The budget ran out, or the scan was finished early. The page may be empty, so **end a walk when there's no cursor, and not when there are no items.** |
 
-`cursor.encode(listing)` returns a URL-safe token. `Cursor<K>.decode(token, listing)` fails with `BadToken` if it's damaged, or was made for another listing or with a part sorted the other way. A token is neither signed nor secret, and it may hold the key of a row that the filter rejected. So enforce access in the source, and not in the filter.
+`cursor.encode(listing)` returns a URL-safe token. `Cursor<K>.decode(token, listing)` fails with `BadToken` if it's damaged, was made for another listing, or has `Ascending` in place of `Descending` or the reverse. It can't tell apart types that are written alike, such as `Decimal(2)` and `Decimal(3)`, or two `SortKey`s of your own with the same fields. So **rename the listing whenever its key changes.** A token is neither signed nor secret, and it may hold the key of a row that the filter rejected. So enforce access in the source, and not in the filter.
 
 ## Answering a request
 A request has a `direction`, a `bound` (`:unbounded`, `:including(key)` or `:excluding(key)`) and a `limit`. Return the first `limit` rows from the bound, in the order that the walk comes to them, so a backward answer is in reverse sort order. `request.select` does that for a sorted list. In SQL, for the key above:
@@ -78,9 +78,9 @@ A request has a `direction`, a `bound` (`:unbounded`, `:including(key)` or `:exc
 
 For `:including`, compare the id with `>=` or `<=`. For `:unbounded`, leave out the `WHERE`.
 
-**Fewer than `limit` rows means that there are no more.** If your source caps its answers, set `batch_size` within the cap.
+**Fewer than `limit` rows means that there are no more.** If your source caps its answers, set `batch_size` within the cap. The default is `page_size + 1`, so with pages of 100 and a cap of 100, the first page would pass for the last.
 
-Each answer is checked at run time, and fails with `BadAnswer` if its rows are out of range, out of order or tied. That can't catch a row that the source left out, or a tie that falls between two answers.
+Each answer is checked at run time, and fails with `BadAnswer` if its rows are out of range, out of order or tied. That can't catch a row that the source left out, or a tie that falls between two answers. In both cases the walk misses a row, with no warning.
 
 ## What's proved
 The laws in proved.stet are about a sample listing, whose key is a descending and an ascending integer. They hold with any filter or none, for any sizes and budget given to `Pager(…)`, in either direction and from any cursor. Each page may come from `pager.page`, or from a scan that's finished at any point. The source answers as `select` does.
