@@ -17,8 +17,8 @@ pub data Settings { page_size: Count, filter: Filter, batch_size: Count?, max_fe
 pub type Filter = left_out | is_wanted
 
 // A source whose rows are `states[n]` at its nth fetch, so anything may change between two fetches.
-// Its last state lasts for good.
-pub type Source { states: List<List<Row>>, fetches: Size = 0 }
+// Its nth answer has at most `caps[n]` rows, if it has caps. Its last state and cap last for good.
+pub type Source { states: List<List<Row>>, caps: List<Count>, fetches: Size = 0 }
   claim @states.size > 0
   claim every state in @states { is_ordered(:forward, state) }
 
@@ -157,6 +157,11 @@ pub fn spend_budget(
       == (result.items.size < settings.page_size and onward(result, direction) is not none)
   }
 
+  // It's at the source's end just when the latest answer was empty.
+  claim if succeeds {
+    (onward(result, direction) is none) == (fetches > 0 and size_of(answers, fetches - 1) == 0)
+  }
+
   // It's only cut short once the whole budget is spent, or if the user stops its scan.
   claim if succeeds and result.is_cut_short {
     settings.max_fetches == fetches or way == :scan(fetches)
@@ -222,16 +227,18 @@ fn Source.fetch(edit self, request: Request<RowKey>) -> List<Row> {
     every key: RowKey {
       if stays(filter, @states, key) and request.covers(key) {
         has_match(filter, result, key)
-          or (result.size == request.limit
+          or (result.size > 0
             and is_nearer(request.direction, key_of(result[result.size - 1]), key))
       }
     }
   }
 
-  now = min(@fetches, @states.size - 1)
+  now = @fetches
   @fetches += 1
-  answer(request, @states[now])
+  answer(request, @states[min(now, @states.size - 1)], cap_at(@caps, now))
 }
+
+fn cap_at(caps: [Count], fetches: Size) -> Count? { caps.get(fetches) else caps.last() }
 
 fn onward(page: Page<Row, RowKey>, direction: Direction) -> Cursor<RowKey>? {
   if direction is :forward { page.next() } else { page.previous() }
@@ -311,6 +318,7 @@ pub fn walk_unchanging(
   direction: Direction,
   origin: Cursor<RowKey>,
   rows: [Row],
+  caps: [Count],
 ) -> Walk {
   proved require is_ordered(:forward, rows)
   claim succeeds
@@ -328,7 +336,7 @@ pub fn walk_unchanging(
     result.rows == rows.filter(row => settings.filter.keeps(row))
   }
 
-  var source = Source { states: [copy rows] }
+  var source = Source { states: [copy rows], caps: copy caps }
   var done = walk(settings, ways, direction, origin, edit source)
   if direction is :backward { done.rows.reverse() }
   spec wanted = rows.filter(
@@ -348,6 +356,9 @@ pub fn turn_around(
   cursor: Cursor<RowKey>,
   ways: [Way],
   rows: [Row],
+  page_caps: [Count],
+  earlier_caps: [Count],
+  later_caps: [Count],
 ) -> List<Row>? {
   proved require is_ordered(:forward, rows)
   claim succeeds
@@ -355,10 +366,10 @@ pub fn turn_around(
     all == rows.filter(row => settings.filter.keeps(row))
   }
 
-  var source = Source { states: [copy rows] }
+  var source = Source { states: [copy rows], caps: copy page_caps }
   page = get_page(settings, way, direction, cursor, edit source)
-  earlier = try rest_of(settings, ways, :backward, page.previous(), rows)
-  later = try rest_of(settings, ways, :forward, page.next(), rows)
+  earlier = try rest_of(settings, ways, :backward, page.previous(), rows, earlier_caps)
+  later = try rest_of(settings, ways, :forward, page.next(), rows, later_caps)
   spec wanted = rows.filter(row => settings.filter.keeps(row))
   prove every row in page.items { rows.has(row) }
   prove is_ordered(:forward, earlier + page.items)
@@ -379,6 +390,7 @@ fn rest_of(
   direction: Direction,
   cursor: Cursor<RowKey>?,
   rows: [Row],
+  caps: [Count],
 ) -> List<Row>? {
   proved require is_ordered(:forward, rows)
   claim succeeds
@@ -393,7 +405,7 @@ fn rest_of(
   }
 
   origin = cursor else return []
-  done = walk_unchanging(settings, ways, direction, origin, rows)
+  done = walk_unchanging(settings, ways, direction, origin, rows, caps)
   if done.onward is none { done.rows } else { none }
 }
 
@@ -405,12 +417,13 @@ pub fn walk_far_enough(
   direction: Direction,
   origin: Cursor<RowKey>,
   rows: [Row],
+  caps: [Count],
 ) -> Cursor<RowKey>? {
   proved require is_ordered(:forward, rows) and not ways.has(:scan(0))
   claim succeeds
   claim if succeeds and ways.size > rows.size { result is none }
 
-  var source = Source { states: [copy rows] }, cursor = origin
+  var source = Source { states: [copy rows], caps: copy caps }, cursor = origin
   for pages, way in ways {
     invariant pages + rows.count(row => is_ahead(cursor, direction, key_of(row))) <= rows.size
 
@@ -426,19 +439,21 @@ pub fn walk_to_the_end(
   direction: Direction,
   origin: Cursor<RowKey>,
   source: [Row],
+  caps: [Count],
 ) {
   proved require is_ordered(:forward, source)
   claim succeeds
   claim terminates
 
   pager = pager_for(settings)
-  var scan = pager.scan(direction, origin)
+  var scan = pager.scan(direction, origin), fetches: Size = 0
   loop {
     invariant identical(scan.pager, pager) and scan.direction == direction
     decreases (work_left(scan, source), if scan.request() is none { 1 } else { 0 })
 
     if scan.request() is not none {
-      fetch(edit scan, source)
+      fetch(edit scan, source, cap_at(caps, fetches))
+      fetches += 1
     } else {
       page = scan.finish()
       cursor = onward(page, direction) else return
@@ -448,7 +463,7 @@ pub fn walk_to_the_end(
 }
 
 // Answers the scan's request, if it has one.
-fn fetch(edit scan: Scan<Row, RowKey>, source: [Row]) {
+fn fetch(edit scan: Scan<Row, RowKey>, source: [Row], cap: Count?) {
   spec direction = old scan.direction
   spec from = old scan.position
   proved require is_ordered(:forward, source) and has_sample_key(scan.pager)
@@ -459,7 +474,7 @@ fn fetch(edit scan: Scan<Row, RowKey>, source: [Row]) {
   }
 
   request = scan.request() else return
-  rows = answer(request, source)
+  rows = answer(request, source, cap)
   scan.supply(copy rows)
   prove if scan.progress is not :exhausted {
     rows.size > 0
@@ -468,20 +483,21 @@ fn fetch(edit scan: Scan<Row, RowKey>, source: [Row]) {
   }
 }
 
-// What `select` returns is a correct answer: it leaves out only the rows that are beyond its limit.
-fn answer(request: Request<RowKey>, source: [Row]) -> List<Row> {
+// What `select` returns is a correct answer, even with a cap on its limit: it has a row if there is
+// any, and leaves out only those that are beyond its last.
+fn answer(request: Request<RowKey>, source: [Row], cap: Count?) -> List<Row> {
   proved require is_ordered(:forward, source)
   claim is_ordered(request.direction, result)
   claim every row in result { source.has(row) and request.covers(key_of(row)) }
   claim every row in source {
     if request.covers(key_of(row)) {
       result.has(row)
-        or (result.size == request.limit
+        or (result.size > 0
           and is_nearer(request.direction, key_of(result[result.size - 1]), key_of(row)))
     }
   }
 
-  request.select(source, key_of)
+  Request { ..request, limit: min(request.limit, cap else request.limit) }.select(source, key_of)
 }
 
 // A cursor comes back from its token.
@@ -575,6 +591,11 @@ spec fn stays(filter: Filter, states: [List<Row>], key: RowKey) -> Bool {
 
 spec fn was_in(states: [List<Row>], row: Row) -> Bool {
   any state in states { state.has(row) }
+}
+
+// The size of the nth answer. Any that come after these are empty.
+spec fn size_of(answers: [List<Row>], n: Int) -> Int {
+  if 0 <= n < answers.size { answers[n].size } else { 0 }
 }
 
 spec fn will_reach(scan: Scan<Row, RowKey>, key: RowKey) -> Bool {

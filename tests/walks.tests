@@ -14,6 +14,9 @@ data Settings {
 
   // How many rows the source adds to each answer, beyond its limit.
   surplus: Small?,
+
+  // The most rows in each of a walk's answers, in rotation. If it's empty, there's no cap.
+  caps: List<Small>,
 }
 
 // `changes[n]` comes after the nth fetch. `landmark` only lends its key, and needn't be a row.
@@ -196,31 +199,36 @@ fn check_select<K: SortKey>(listing: Listing<K>, table: [Row], landmark: Row, li
   }
 }
 
-// Walks from a cursor to the end, and checks each page's size and budget on the way. The pages are
-// returned in sort order.
+// Walks from a cursor to the end, and checks each page's size, budget and end on the way. The pages
+// are returned in sort order.
 fn walk<K: SortKey + Bytes<Anywhere>>(
   listing: Listing<K>,
   settings: Settings,
   origin: Cursor<K>,
   fetch: fn(Request<K>) -> List<Row>,
 ) -> List<Page<Row, K>> {
-  Settings { page_size, has_filter, batch_size, max_fetches, direction, surplus } = settings
+  Settings { page_size, has_filter, batch_size, max_fetches, direction, surplus, caps } = settings
   pager = if has_filter {
     Pager(listing.key_of, page_size, is_wanted, batch_size, max_fetches)
   } else {
     Pager(listing.key_of, page_size, batch_size: batch_size, max_fetches: max_fetches)
   }
 
-  var pages = List<Page<Row, K>>(), onward: Cursor<K>? = origin
+  var pages = List<Page<Row, K>>(), onward: Cursor<K>? = origin, answers = 0
   while onward is some(cursor) {
     token = cursor.encode("rows")
-    var fetches = 0
+    var fetches = 0, was_empty = false
     page = pager.page(direction, Cursor<K>.decode(token, "rows"), request => {
+      var rows = fetch(Request { ..request, limit: request.limit + (surplus else 0) })
+      if not caps.is_empty() { rows.truncate(caps[answers % caps.size]) }
+      answers += 1
       fetches += 1
-      fetch(Request { ..request, limit: request.limit + (surplus else 0) })
+      was_empty = rows.is_empty()
+      rows
     })
 
     onward = if direction is :forward { page.next() } else { page.previous() }
+    expect (onward is none) == was_empty
     expect page.items.size <= page_size
     expect page.is_cut_short == (page.items.size < page_size and onward is not none)
     if max_fetches is some(budget) { expect fetches <= budget }
