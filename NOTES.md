@@ -3,7 +3,6 @@
 ## Open questions about the spec
 - **What does a fetch budget count?** It's taken to be the requests for one page, and not the rows. There's no budget unless the user sets one, so a growing source with no matches can keep one call of `page` going. The alternative is a default budget.
 - **Should a scan's refused answers count against the budget?** They don't, so a caller that keeps retrying a bad source is never stopped. If they did, a refusal would no longer leave the scan as it was. `pager.page` fails at the first one.
-- **May a short answer be taken for the source's end?** It is. So a source that caps its answers at 100, with pages of 100 and no `batch_size`, shows only its first page. The alternative is to end only at an empty answer, which costs one more fetch for each walk or poll.
 - **Should every tie be caught?** The spec promises a unique key, so only ties within one answer are. A tie between two answers loses a row with no warning. The alternative is for each request to overlap the last by a row.
 - **Where should polling start, if a scan from `:outside` was finished before any fetch?** Both of its edges are `:outside`, so a poll shows the whole source as new. It knows no key, so any other edge could miss new items. The alternative is for such a page to have no edges.
 - **Must cursors resist forgery?** The spec doesn't ask for that, so a token is neither signed nor secret. It may show the key of a row that the filter rejected. The alternative is to encrypt it with a key that the user supplies.
@@ -11,12 +10,15 @@
 - **What if the filter's answer for an item changes during a walk?** The answer that counts is the one when the walk moves past the item. A match that doesn't fit on a page is fetched and judged again for the next.
 
 ## Rules that must always hold
+Rules 1 to 4 take it that the source answers correctly, however few rows each answer has, and that it keeps the promise of `fills_answers` if I made it.
+
 1. A walk in one direction never misses a matching item that stays present and keeps its key, whatever else comes and goes, including the cursor's own item.
 2. A walk in one direction never shows such an item twice.
 3. If the source doesn't change, the joined pages are everything, sorted and filtered, whichever way I walk.
 4. A page is never too long, and it's short only if the source ran out, my budget did, or I finished its scan early.
-5. A page never takes more fetches than my budget, and resuming a page that was cut short loses nothing.
+5. A page never takes more fetches than my budget, counting one that comes back empty, and resuming a page that was cut short loses nothing.
 6. A cursor that I turn into text comes back as the same cursor.
+7. Unless I made the promise, no page says that it reached the source's end in the walk's direction until an answer has come back empty.
 
 ## Other rules
 - Cursors move past the rows that the filter rejected, so a page's edge may be beyond its last item.

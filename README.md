@@ -45,6 +45,7 @@ A key is an `Ascending` or `Descending` value, or a tuple of two to four keys. N
 | `filter` | Optional. A named function that returns true for the items to keep. It can carry arguments, as in `mentions(_, word)`. |
 | `batch_size` | Optional. The rows that each request asks for, by default `page_size + 1`. |
 | `max_fetches` | Optional. The most requests for one page. Without it, a selective filter may scan the whole source. |
+| `fills_answers` | Optional, and false by default. Your promise that the source only gives fewer rows than the limit when it has no more. See [Short answers](#short-answers). |
 
 Making a pager may copy the arguments that its functions carry, and getting a page never does. So if they're large, make one pager for the whole walk. A pager can't be a `const`, so have a function return it.
 
@@ -69,7 +70,7 @@ A cursor is a gap in the order, and leads either way: `:before(key)`, `:after(ke
 `cursor.encode(listing)` returns a URL-safe token. `Cursor<K>.decode(token, listing)` fails with `BadToken` if it's damaged, was made for another listing, or has `Ascending` in place of `Descending` or the reverse. It can't tell apart types that are written alike, such as `Decimal(2)` and `Decimal(3)`, or two `SortKey`s of your own with the same fields. So **rename the listing whenever its key changes.** A token is neither signed nor secret, and it may hold the key of a row that the filter rejected. So enforce access in the source, and not in the filter.
 
 ## Answering a request
-A request has a `direction`, a `bound` (`:unbounded`, `:including(key)` or `:excluding(key)`) and a `limit`. Return the first `limit` rows from the bound, in the order that the walk comes to them, so a backward answer is in reverse sort order. `request.select` does that for a sorted list. In SQL, for the key above:
+A request has a `direction`, a `bound` (`:unbounded`, `:including(key)` or `:excluding(key)`) and a `limit`. Return the first `limit` rows from the bound, in the order that the walk comes to them, so a backward answer is in reverse sort order. You may stop sooner, so long as you leave none out on the way and give at least one if there is any. `request.select` gives a full answer from a sorted list. In SQL, for the key above:
 
 | Request | `WHERE` | `ORDER BY` |
 |-|-|-|
@@ -78,9 +79,16 @@ A request has a `direction`, a `bound` (`:unbounded`, `:including(key)` or `:exc
 
 For `:including`, compare the id with `>=` or `<=`. For `:unbounded`, leave out the `WHERE`.
 
-**Fewer than `limit` rows means that there are no more.** If your source caps its answers, set `batch_size` within the cap. The default is `page_size + 1`, so with pages of 100 and a cap of 100, the first page would pass for the last.
-
 Each answer is checked at run time, and fails with `BadAnswer` if its rows are out of range, out of order or tied. That can't catch a row that the source left out, or a tie that falls between two answers. In both cases the walk misses a row, with no warning.
+
+## Short answers
+**An empty answer is always taken for the end.** So if your source can come back with nothing while it still has rows, as after a timeout, ask it again yourself or fail.
+
+By default, nothing else is. A source may give a different number of rows each time, and if the page has room and budget left, it's asked again from where it stopped. Every request counts against `max_fetches`, including the one that comes back empty. A full page never costs another request just to learn whether it's the last, so it may lead to an empty last page.
+
+**Pass `fills_answers: true` if your source only gives fewer than `limit` rows when it has no more,** as a database's `LIMIT` and `request.select` do. A short answer then ends the walk, which usually saves the extra request and the empty last page. Don't pass it for a source that may stop at a cap of its own, at so many bytes or at the end of a file. **A false promise loses rows with no warning:** with a cap of 100 and pages of 100, the first page passes for the last, and the rest are never shown.
+
+A cursor or a token works with either kind of pager.
 
 ## What's proved
 The laws in proved.stet are about a sample listing, whose key is a descending and an ascending integer. They hold with any filter or none, for any sizes and budget given to `Pager(…)`, in either direction and from any cursor. Each page may come from `pager.page`, or from a scan that's finished at any point. The source answers as `select` does.

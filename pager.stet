@@ -11,6 +11,7 @@ pub type Pager<Item: Owned, K: SortKey> {
   internal readonly page_size: Count,
   batch_size: Count?,
   max_fetches: Count?,
+  internal readonly fills_answers: Bool,
 }
 
 type Functions<Item: Owned, K: SortKey> { key_of: fn(Item) -> K, filter: (fn(Item) -> Bool)? }
@@ -18,23 +19,29 @@ type Functions<Item: Owned, K: SortKey> { key_of: fn(Item) -> K, filter: (fn(Ite
 // `filter` keeps the items for which it returns true.
 //
 // `batch_size` is how many rows each request asks for, which by default is one more than a page.
-// Set it higher for a selective filter. If the source caps its answers, it has to be within that
-// cap, since a short answer is taken for the source's end.
+// Set it higher for a selective filter.
 //
 // `max_fetches` is each page's budget of requests. Without one, a page may scan the whole source.
+//
+// `fills_answers` promises that the source only gives fewer rows than the limit when it has no
+// more, which saves asking it again. If that's false, a walk may end early with no warning. Without
+// the promise, only an empty answer is taken for the source's end.
 pub fn Pager.new(
   take key_of: fn(Item) -> K,
   page_size: Count,
   take filter: (fn(Item) -> Bool)? = none,
   batch_size: Count? = none,
   max_fetches: Count? = none,
+  fills_answers: Bool = false,
 ) -> Pager<Item, K> {
   claim identical(result.functions.key_of, old key_of)
   claim identical(result.functions.filter, old filter)
   claim result.page_size == page_size
   claim result.batch_size == batch_size and result.max_fetches == max_fetches
+  claim result.fills_answers == fills_answers
 
-  Pager { functions: Frozen.of(Functions { key_of, filter }), page_size, batch_size, max_fetches }
+  functions = Frozen.of(Functions { key_of, filter })
+  Pager { functions, page_size, batch_size, max_fetches, fills_answers }
 }
 
 // Returns the page that lies next to a cursor, calling `fetch` for its rows. To make the requests

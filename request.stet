@@ -25,7 +25,8 @@ pub type Bound<K: SortKey> = unbounded | including(K) | excluding(K)
 
 // Asks for the first `limit` rows that a walk in `direction` comes to, starting from `bound`, in
 // the order that it comes to them. So a backward request wants its rows in reverse sort order. An
-// answer with fewer than `limit` rows means that there are no more.
+// answer may stop short of the limit, unless its pager was promised `fills_answers`, but an empty
+// one means that there are no more rows.
 pub data Request<K: SortKey> { direction: Direction, bound: Bound<K>, limit: Int } where limit >= 1
 
 // Whether a key is in the requested range, leaving the limit aside.

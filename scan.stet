@@ -65,7 +65,7 @@ pub inline fn Scan.request(self) -> Request<K>? {
   claim (result is none)
     == (@items.size == @pager.page_size or @progress is :exhausted or @fetches_left == 0)
 
-  // It asks for the user's batch size, which may be the most that the source will give.
+  // It asks for the user's batch size, however many rows the source gave last time.
   claim if result is some(request) {
     request.limit == (@pager.batch_size else (@pager.page_size + 1))
   }
@@ -101,7 +101,7 @@ pub fn Scan.supply(edit self, take rows: List<Item>) fails BadAnswer {
 
   @has_fetched = true
   if @fetches_left is some(left) { @fetches_left = left - 1 }
-  is_exhausted = rows.size < request.limit
+  is_exhausted = if @pager.fills_answers { rows.size < request.limit } else { rows.is_empty() }
   for at, row in take rows {
     invariant identical(@passed, old @passed + (old rows)[..at])
     invariant identical(@items, old @items + (old rows)[..at].filter(each => @pager.matches(each)))
@@ -155,7 +155,9 @@ pub spec fn Scan.follows(self, earlier: Scan<Item, K>, rows: [Item], count: Int)
         just_past(@pager.key_of(rows[count - 1]), @direction)
       },
     )
-    and (@progress is :exhausted) == (count == rows.size and rows.size < @pager.rows_per_fetch())
+    and (@progress is :exhausted)
+      == (rows.size == 0
+        or (@pager.fills_answers and count == rows.size and rows.size < @pager.rows_per_fetch()))
 }
 
 // Returns the page. Calling this while there's still a request, as after a deadline or a failed

@@ -30,7 +30,8 @@ fn main() {
     placed_on(1, id: 1),
   ]
 
-  pager = Pager(newest_first, page_size: 2, filter: is_paid, max_fetches: 10)
+  // A database only gives fewer rows than the limit when it has no more.
+  pager = Pager(newest_first, page_size: 2, filter: is_paid, max_fetches: 10, fills_answers: true)
   first = pager.page(:forward, :outside, request => request.select(orders, newest_first))
   show("first page", first)
   next = first.next() else return

@@ -22,7 +22,7 @@ test "a backward page is refilled too" {
 }
 
 test "matches that don't fit are left for the next page" {
-  pager = Pager(key_of, 2, filter: is_multiple(_, 3), batch_size: 100)
+  pager = Pager(key_of, 2, filter: is_multiple(_, 3), batch_size: 100, fills_answers: true)
   first = page_of(pager, :forward, :outside, one_to(13))
   expect first.items == [3, 6] and not first.is_last
   second = page_of(pager, :forward, first.end, one_to(13))

@@ -2,7 +2,7 @@ import keyset { Pager }
 import ./numbers { key_of, page_of }
 
 test "pages lead forward to the end, and back again" {
-  pager = Pager(key_of, 2)
+  pager = Pager(key_of, 2, fills_answers: true)
   source = [1, 2, 3, 4, 5]
 
   first = page_of(pager, :forward, :outside, source)
@@ -21,9 +21,10 @@ test "a backward walk starts at the end, and its pages are in sort order" {
   expect page.items == [2, 3] and page.next() is none and page.previous() == :before(key_of(2))
 }
 
-test "a last page that's exactly full doesn't lead to an empty one" {
-  expect page_of(Pager(key_of, 2), :forward, :outside, [1, 2]).is_last
-  expect page_of(Pager(key_of, 2), :backward, :outside, [1, 2]).is_first
+test "with the promise, a last page that's exactly full doesn't lead to an empty one" {
+  pager = Pager(key_of, 2, fills_answers: true)
+  expect page_of(pager, :forward, :outside, [1, 2]).is_last
+  expect page_of(pager, :backward, :outside, [1, 2]).is_first
 }
 
 test "a cursor splits the source in two, whether or not an item has its key" {

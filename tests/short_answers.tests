@@ -1,6 +1,6 @@
 // Sources whose answers may have fewer rows than the limit, though they have more to give.
-import keyset { Cursor, Direction, Page, Pager, Request }
-import ./numbers { NumberKey, is_multiple, key_of, one_to }
+import keyset { Cursor, Direction, Pager, Request }
+import ./numbers { NumberKey, is_multiple, key_of, one_to, page_of }
 
 // `:last` is the source's end in the walk's direction, so going backward it's `is_first`.
 type Mark = unmarked | cut_short | last
@@ -107,6 +107,27 @@ test "it takes an empty answer to end a walk, and that counts against the budget
 test "a full page costs no fetch to learn whether it's the last, so an empty one may follow" {
   expect walk_full_answers(Pager(key_of, 3), 6)
     == [seen([1, 2, 3], 1), seen([4, 5, 6], 1), seen([], 1, :last)]
+}
+
+test "with the promise, a short answer ends the walk" {
+  expect walk_full_answers(Pager(key_of, 10, max_fetches: 1, fills_answers: true), 3)
+    == [seen([1, 2, 3], 1, :last)]
+  expect walk_full_answers(Pager(key_of, 3, fills_answers: true), 6)
+    == [seen([1, 2, 3], 1), seen([4, 5, 6], 1, :last)]
+}
+
+test "a false promise loses the rows beyond the first short answer" {
+  pager = Pager(key_of, 100, fills_answers: true)
+  expect walk(pager, :forward, :outside, request => capped(request, 1000, 100))
+    == [seen(one_to(100), 1, :last)]
+}
+
+test "a token from either kind of pager works with either kind" {
+  writer = Pager(key_of, 3, fills_answers: each(false, true))
+  reader = Pager(key_of, 3, fills_answers: each(false, true))
+  token = page_of(writer, :forward, :outside, one_to(9)).end.encode("numbers")
+  cursor = Cursor<NumberKey>.decode(token, "numbers")
+  expect page_of(reader, :forward, cursor, one_to(9)).items == [4, 5, 6]
 }
 
 test "a poll finds all that was added, one row at a time" {
