@@ -32,7 +32,13 @@ test "a refused answer doesn't count against the budget" {
 
 test "the largest sizes and budget don't overflow" {
   most = Size.largest()
-  pager = Pager(key_of, most, batch_size: each(none, most), max_fetches: most)
+  pager = Pager(
+    key_of,
+    most,
+    batch_size: each(none, most),
+    max_fetches: most,
+    fills_answers: each(false, true),
+  )
   page = page_of(pager, each(:forward, :backward), :outside, one_to(3))
   expect page.items == one_to(3) and page.is_first and page.is_last
 }

@@ -24,6 +24,7 @@ data Trial {
   factor: Small,
   batch_size: Small?,
   max_fetches: Small?,
+  fills_answers: Bool,
   direction: Direction,
   passed: Number?,
   is_by_scan: Bool,
@@ -35,9 +36,10 @@ fn filter_with(number: Int, factor: Int, _names: List<Text>) -> Bool { is_multip
 
 // Returns what a whole walk allocates, once its pager has been made.
 fn cost_of_walk(trial: Trial, key_names: List<Text>, filter_names: List<Text>) -> Int {
-  Trial { page_size, factor, batch_size, max_fetches, direction, passed, is_by_scan } = trial
+  Trial { page_size, factor, batch_size, max_fetches, direction, passed, is_by_scan, .. } = trial
   filter = filter_with(_, factor, filter_names)
-  pager = Pager(key_with(_, key_names), page_size, filter, batch_size, max_fetches)
+  pager =
+    Pager(key_with(_, key_names), page_size, filter, batch_size, max_fetches, trial.fills_answers)
   source = one_to(12)
   origin: Cursor<NumberKey> = if passed is some(number) { :after(key_of(number)) } else { :outside }
   sim.bytes_allocated(() => {

@@ -10,12 +10,14 @@ data Settings {
   has_filter: Bool,
   batch_size: Small?,
   max_fetches: Small?,
+  fills_answers: Bool,
   direction: Direction,
 
   // How many rows the source adds to each answer, beyond its limit.
   surplus: Small?,
 
-  // The most rows in each of a walk's answers, in rotation. If it's empty, there's no cap.
+  // The most rows in each of a walk's answers, in rotation. There's no cap if it's empty, or if
+  // the source has promised to fill its answers.
   caps: List<Small>,
 }
 
@@ -207,28 +209,30 @@ fn walk<K: SortKey + Bytes<Anywhere>>(
   origin: Cursor<K>,
   fetch: fn(Request<K>) -> List<Row>,
 ) -> List<Page<Row, K>> {
-  Settings { page_size, has_filter, batch_size, max_fetches, direction, surplus, caps } = settings
+  Settings { page_size, has_filter, batch_size, max_fetches, fills_answers, direction, .. } =
+    settings
   pager = if has_filter {
-    Pager(listing.key_of, page_size, is_wanted, batch_size, max_fetches)
+    Pager(listing.key_of, page_size, is_wanted, batch_size, max_fetches, fills_answers)
   } else {
-    Pager(listing.key_of, page_size, batch_size: batch_size, max_fetches: max_fetches)
+    Pager(listing.key_of, page_size, none, batch_size, max_fetches, fills_answers)
   }
 
+  limit = batch_size else (page_size + 1)
   var pages = List<Page<Row, K>>(), onward: Cursor<K>? = origin, answers = 0
   while onward is some(cursor) {
     token = cursor.encode("rows")
-    var fetches = 0, was_empty = false
+    var fetches = 0, latest = List<Row>()
     page = pager.page(direction, Cursor<K>.decode(token, "rows"), request => {
-      var rows = fetch(Request { ..request, limit: request.limit + (surplus else 0) })
-      if not caps.is_empty() { rows.truncate(caps[answers % caps.size]) }
+      expect request.limit == limit and (fetches == 0 or not is_final(settings, latest, limit))
+      latest = fetch(Request { ..request, limit: answer_size(settings, answers, limit) })
       answers += 1
       fetches += 1
-      was_empty = rows.is_empty()
-      rows
+      copy latest
     })
 
     onward = if direction is :forward { page.next() } else { page.previous() }
-    expect (onward is none) == was_empty
+    all_fit = matches(listing, settings, latest).all(row => page.items.has(row))
+    expect (onward is none) == (is_final(settings, latest, limit) and all_fit)
     expect page.items.size <= page_size
     expect page.is_cut_short == (page.items.size < page_size and onward is not none)
     if max_fetches is some(budget) { expect fetches <= budget }
@@ -237,6 +241,18 @@ fn walk<K: SortKey + Bytes<Anywhere>>(
   }
 
   pages
+}
+
+// The most rows that the source gives in a walk's nth answer.
+fn answer_size(settings: Settings, n: Int, limit: Int) -> Int {
+  most = limit + (settings.surplus else 0)
+  if settings.fills_answers or settings.caps.is_empty() { return most }
+  min(most, settings.caps[n % settings.caps.size])
+}
+
+// Whether an answer says that there are no rows beyond it.
+fn is_final(settings: Settings, answer: [Row], limit: Int) -> Bool {
+  answer.is_empty() or (settings.fills_answers and answer.size < limit)
 }
 
 fn rows_from<K: SortKey + Bytes<Anywhere>>(
