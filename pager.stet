@@ -69,6 +69,17 @@ pub fn Pager.page<Item: Owned, K: SortKey, E>(
     result.is_cut_short == (result.items.size < @page_size and not result.is_at_end(direction))
   }
 
+  // Without the promise, it's at the source's end just when an answer came back empty. With it,
+  // that takes an answer short of the limit, which is enough if the page still has room.
+  spec fewest = if @fills_answers { @rows_per_fetch() } else { 1 }
+  claim if succeeds {
+    if result.is_at_end(direction) {
+      got_fewer<K, Item>(fewest)
+    } else {
+      not got_fewer<K, Item>(fewest) or (@fills_answers and result.items.size == @page_size)
+    }
+  }
+
   // It keeps to its budget, and is only cut short once that's spent.
   claim if @max_fetches is some(budget) { Request.send.calls.size <= budget }
   claim if succeeds and result.is_cut_short { @max_fetches == Request.send.calls.size }
@@ -78,6 +89,12 @@ pub fn Pager.page<Item: Owned, K: SortKey, E>(
     invariant identical(scan.pager, self) and scan.direction == direction
     invariant identical(scan.origin, cursor) and were_fetched<K, Item>(scan.items)
     invariant scan.has_fetched or scan.fetches_left == @max_fetches
+    invariant if scan.progress is :exhausted {
+      got_fewer<K, Item>(fewest)
+    } else {
+      not got_fewer<K, Item>(fewest) or (@fills_answers and scan.progress is :full)
+    }
+
     invariant if @max_fetches is some(budget) {
       scan.fetches_left == budget - Request.send.calls.size
     }

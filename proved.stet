@@ -4,7 +4,7 @@
 // whether it passes the filter, which stands for any filter.
 import ./keyset {
   Ascending, Count, Cursor, Descending, Direction, Page, Pager, Passed, Request, Scan, SortKey,
-  supplied_unasked,
+  got_fewer, supplied_unasked,
 }
 
 part proofs/pages
@@ -13,7 +13,14 @@ pub data Row { rank: Int, id: Int, is_wanted: Bool, contents: Int }
 pub type RowKey = (Descending<Int>, Ascending<Int>)
 
 // What the user passes to `Pager.new`.
-pub data Settings { page_size: Count, filter: Filter, batch_size: Count?, max_fetches: Count? }
+pub data Settings {
+  page_size: Count,
+  filter: Filter,
+  batch_size: Count?,
+  max_fetches: Count?,
+  fills_answers: Bool,
+}
+
 pub type Filter = left_out | is_wanted
 
 // A source whose rows are `states[n]` at its nth fetch, so anything may change between two fetches.
@@ -33,11 +40,12 @@ fn is_wanted(row: Row) -> Bool { row.is_wanted }
 
 fn pager_for(settings: Settings) -> Pager<Row, RowKey> {
   claim is_sample(result, settings.filter)
+  claim result.fills_answers == settings.fills_answers
 
-  Settings { page_size, filter, batch_size, max_fetches } = settings
+  Settings { page_size, filter, batch_size, max_fetches, fills_answers } = settings
   match filter {
-    :left_out => Pager(key_of, page_size, batch_size: batch_size, max_fetches: max_fetches)
-    :is_wanted => Pager(key_of, page_size, is_wanted, batch_size, max_fetches)
+    :left_out => Pager(key_of, page_size, none, batch_size, max_fetches, fills_answers)
+    :is_wanted => Pager(key_of, page_size, is_wanted, batch_size, max_fetches, fills_answers)
   }
 }
 
@@ -50,10 +58,11 @@ pub fn get_page(
   edit source: Source,
 ) -> Page<Row, RowKey> {
   spec states = old source.states
+  proved require keeps_promise(settings.fills_answers, source.caps)
 
   // A source that answers correctly is never refused.
   claim succeeds
-  claim identical(source.states, states)
+  claim identical(source.states, states) and identical(source.caps, old source.caps)
 
   // The page is in sort order, and has only matches that the source had, from ahead of the cursor.
   claim if succeeds { is_ordered(:forward, result.items) }
@@ -157,9 +166,19 @@ pub fn spend_budget(
       == (result.items.size < settings.page_size and onward(result, direction) is not none)
   }
 
-  // It's at the source's end just when the latest answer was empty.
-  claim if succeeds {
-    (onward(result, direction) is none) == (fetches > 0 and size_of(answers, fetches - 1) == 0)
+  // Without the promise, it's at the source's end just when the latest answer was empty.
+  claim if succeeds and not settings.fills_answers {
+    (onward(result, direction) is none) == ends_short_of(1, answers, fetches)
+  }
+
+  // With it, that takes an answer short of the limit, which is enough if the page still has room.
+  spec limit = settings.batch_size else (settings.page_size + 1)
+  claim if succeeds and settings.fills_answers {
+    if onward(result, direction) is none {
+      ends_short_of(limit, answers, fetches)
+    } else {
+      not ends_short_of(limit, answers, fetches) or result.items.size == settings.page_size
+    }
   }
 
   // It's only cut short once the whole budget is spent, or if the user stops its scan.
@@ -167,17 +186,25 @@ pub fn spend_budget(
     settings.max_fetches == fetches or way == :scan(fetches)
   }
 
+  spec fewest = if settings.fills_answers { limit } else { 1 }
   pager = pager_for(settings)
   match way {
     :page => {
       page = pager.page(direction, cursor, _ => next_answer(answers, edit fetches))
       prove fetches == Request.send.calls.size
+      prove got_fewer<RowKey, Row>(fewest) == ends_short_of(fewest, answers, fetches)
       page
     }
     :scan(most) => {
       var scan = pager.scan(direction, cursor)
       for count in 0..most {
         invariant if settings.max_fetches is some(budget) { scan.fetches_left == budget - count }
+        invariant if scan.progress is :exhausted {
+          ends_short_of(fewest, answers, fetches)
+        } else {
+          not ends_short_of(fewest, answers, fetches)
+            or (settings.fills_answers and scan.progress is :full)
+        }
 
         if scan.request() is none { break }
         scan.supply(next_answer(answers, edit fetches))
@@ -220,7 +247,7 @@ pub fn page_safely(
 }
 
 fn Source.fetch(edit self, request: Request<RowKey>) -> List<Row> {
-  claim identical(@states, old @states)
+  claim identical(@states, old @states) and identical(@caps, old @caps)
   claim is_ordered(request.direction, result)
   claim every row in result { was_in(@states, row) and request.covers(key_of(row)) }
   claim every filter: Filter {
@@ -228,6 +255,7 @@ fn Source.fetch(edit self, request: Request<RowKey>) -> List<Row> {
       if stays(filter, @states, key) and request.covers(key) {
         has_match(filter, result, key)
           or (result.size > 0
+            and (@caps.size > 0 or result.size == request.limit)
             and is_nearer(request.direction, key_of(result[result.size - 1]), key))
       }
     }
@@ -254,6 +282,7 @@ pub fn walk(
   edit source: Source,
 ) -> Walk {
   spec states = old source.states
+  proved require keeps_promise(settings.fills_answers, source.caps)
   claim succeeds
   claim identical(source.states, states)
 
@@ -320,7 +349,7 @@ pub fn walk_unchanging(
   rows: [Row],
   caps: [Count],
 ) -> Walk {
-  proved require is_ordered(:forward, rows)
+  proved require is_ordered(:forward, rows) and keeps_promise(settings.fills_answers, caps)
   claim succeeds
 
   // The joined pages are all the matches between the first cursor and where the walk stopped.
@@ -361,6 +390,9 @@ pub fn turn_around(
   later_caps: [Count],
 ) -> List<Row>? {
   proved require is_ordered(:forward, rows)
+  proved require keeps_promise(settings.fills_answers, page_caps)
+  proved require keeps_promise(settings.fills_answers, earlier_caps)
+  proved require keeps_promise(settings.fills_answers, later_caps)
   claim succeeds
   claim if succeeds and result is some(all) {
     all == rows.filter(row => settings.filter.keeps(row))
@@ -392,7 +424,7 @@ fn rest_of(
   rows: [Row],
   caps: [Count],
 ) -> List<Row>? {
-  proved require is_ordered(:forward, rows)
+  proved require is_ordered(:forward, rows) and keeps_promise(settings.fills_answers, caps)
   claim succeeds
   claim if succeeds and result is some(rest) {
     is_ordered(:forward, rest)
@@ -420,6 +452,7 @@ pub fn walk_far_enough(
   caps: [Count],
 ) -> Cursor<RowKey>? {
   proved require is_ordered(:forward, rows) and not ways.has(:scan(0))
+  proved require keeps_promise(settings.fills_answers, caps)
   claim succeeds
   claim if succeeds and ways.size > rows.size { result is none }
 
@@ -493,6 +526,7 @@ fn answer(request: Request<RowKey>, source: [Row], cap: Count?) -> List<Row> {
     if request.covers(key_of(row)) {
       result.has(row)
         or (result.size > 0
+          and (cap is not none or result.size == request.limit)
           and is_nearer(request.direction, key_of(result[result.size - 1]), key_of(row)))
     }
   }
@@ -593,9 +627,15 @@ spec fn was_in(states: [List<Row>], row: Row) -> Bool {
   any state in states { state.has(row) }
 }
 
-// The size of the nth answer. Any that come after these are empty.
-spec fn size_of(answers: [List<Row>], n: Int) -> Int {
-  if 0 <= n < answers.size { answers[n].size } else { 0 }
+// Whether the last of these fetches got fewer than `count` rows. Once the answers run out, they're
+// empty.
+spec fn ends_short_of(count: Int, answers: [List<Row>], fetches: Int) -> Bool {
+  fetches > 0 and (fetches > answers.size or answers[fetches - 1].size < count)
+}
+
+// A source that's promised to fill its answers has no caps. Any other source may have any.
+spec fn keeps_promise(fills_answers: Bool, caps: [Count]) -> Bool {
+  if fills_answers { caps.size == 0 }
 }
 
 spec fn will_reach(scan: Scan<Row, RowKey>, key: RowKey) -> Bool {

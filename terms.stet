@@ -14,6 +14,11 @@ spec fn were_fetched<K: SortKey, Item: Owned>(rows: [Item]) -> Bool {
   }
 }
 
+// Whether an answer that `fetch` has given had fewer than this many rows.
+internal spec fn got_fewer<K: SortKey, Item: Owned>(count: Int) -> Bool {
+  any Request<K>.send<Item>(_, _) returned answer { answer.size < count }
+}
+
 // Whether this is the page that comes of passing these rows, on a walk from the cursor.
 internal spec fn Pager.is_page_of(
   self,

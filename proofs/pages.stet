@@ -10,9 +10,9 @@ fn call_page(
   edit source: Source,
 ) -> Page<Row, RowKey> {
   spec states = old source.states
-  proved require is_sample(pager, filter)
+  proved require is_sample(pager, filter) and keeps_promise(pager.fills_answers, source.caps)
   claim succeeds
-  claim identical(source.states, states)
+  claim identical(source.states, states) and identical(source.caps, old source.caps)
   claim if succeeds { is_sound(filter, direction, cursor, result) }
   claim if succeeds {
     every row in result.items { was_in(states, row) }
@@ -66,9 +66,9 @@ fn run_scan(
   edit source: Source,
 ) -> Page<Row, RowKey> {
   spec states = old source.states
-  proved require is_sample(pager, filter)
+  proved require is_sample(pager, filter) and keeps_promise(pager.fills_answers, source.caps)
   claim succeeds
-  claim identical(source.states, states)
+  claim identical(source.states, states) and identical(source.caps, old source.caps)
   claim if succeeds { is_sound(filter, direction, cursor, result) }
   claim if succeeds {
     every row in result.items { was_in(states, row) }
