@@ -91,7 +91,7 @@ By default, nothing else is. A source may give a different number of rows each t
 A cursor or a token works with either kind of pager.
 
 ## What's proved
-The laws in proved.stet are about a sample listing, whose key is a descending and an ascending integer. They hold with any filter or none, for any sizes and budget given to `Pager(…)`, in either direction and from any cursor. Each page may come from `pager.page`, or from a scan that's finished at any point. The source answers as `select` does.
+The laws in proved.stet are about a sample listing, whose key is a descending and an ascending integer. They hold with any filter or none, for any sizes and budget given to `Pager(…)`, with `fills_answers` or without, in either direction and from any cursor. Each page may come from `pager.page`, or from a scan that's finished at any point. With the promise, the source answers as `select` does. Without it, each of those answers may be cut to any number of rows from one up.
 
 **However the source changes between fetches:**
 - Wherever a walk stops, it has seen no key twice or out of order, and nothing that didn't match, was never there or was behind its first cursor. Going on can't lead to a key that it has seen.
@@ -108,6 +108,7 @@ The laws in proved.stet are about a sample listing, whose key is a descending an
 **Whatever the source answers:**
 - A page takes no more fetches than `max_fetches`, not counting a scan's refused answers, and has no more than `page_size` items.
 - A page is only short if it's the walk's last or was cut short. It's only cut short once its whole budget is spent, or if you finish its scan early.
+- Without the promise, a page is at the end in the walk's direction just when its latest answer was empty. With it, that takes an answer short of the limit, which is enough if the page still has room.
 - A scan's request asks for `batch_size` rows, or else `page_size + 1`. `supply` refuses just the answers that are out of range, out of order or tied, and a refusal changes nothing.
 - Getting a page can't panic, unless `supply` is called while there's no request.
 
@@ -116,10 +117,11 @@ A cursor comes back from its token. That's also proved for one key of three part
 **Only tested:**
 - Whole walks by other types of key. They're compared with a model, through tokens, for keys of three and four parts with texts, Bools and times, and for a nested key with a `SortKey` of the user's own.
 - Walks whose answers have more rows than the limit.
+- That with the promise, a full page is known to be at the end if its latest answer was short and all of its matches fit.
 - That a call of `pager.page` returns. The same loop, written out with a scan, is proved to end on a source that doesn't change. With no budget, a source that keeps growing can keep it going, and that's the loop that `stet add` mentions.
 - That `pager.page` passes on a `BadAnswer`, or your own failure.
 - That a page allocates no more when the key or the filter carries a lot of data.
 - The token's format, tokens for other types of key, and refusing bad tokens.
 - That another program can add the package and run the examples above (test/readme_example.sh).
 
-**Checked at run time:** the range and order of each answer, and that `supply` is only called while there's a request. That's the package's one `panic`. Nothing checks that your source leaves no row out, or that a `SortKey` of your own is a consistent order.
+**Checked at run time:** the range and order of each answer, and that `supply` is only called while there's a request. That's the package's one `panic`. Nothing checks that your source leaves no row out or keeps the promise of `fills_answers`, or that a `SortKey` of your own is a consistent order.
