@@ -1,13 +1,7 @@
 # Notes
 
 ## Open questions about the spec
-- **What does a fetch budget count?** It's taken to be the requests for one page, and not the rows. There's no budget unless the user sets one, so a growing source with no matches can keep one call of `page` going. The alternative is a default budget.
-- **Should a scan's refused answers count against the budget?** They don't, so a caller that keeps retrying a bad source is never stopped. If they did, a refusal would no longer leave the scan as it was. `pager.page` fails at the first one.
-- **Should every tie be caught?** The spec promises a unique key, so only ties within one answer are. A tie between two answers loses a row with no warning. The alternative is for each request to overlap the last by a row.
-- **Where should polling start, if a scan from `:outside` was finished before any fetch?** Both of its edges are `:outside`, so a poll shows the whole source as new. It knows no key, so any other edge could miss new items. The alternative is for such a page to have no edges.
-- **Must cursors resist forgery?** The spec doesn't ask for that, so a token is neither signed nor secret. It may show the key of a row that the filter rejected. The alternative is to encrypt it with a key that the user supplies.
-- **Should a token name its key's type?** Only the listing's name tells apart types that are written alike, so a `Decimal(2)` of 5.00 reads as a `Decimal(3)` of 0.500. Naming the type would void the tokens that are already in links.
-- **What if the filter's answer for an item changes during a walk?** The answer that counts is the one when the walk moves past the item. A match that doesn't fit on a page is fetched and judged again for the next.
+None.
 
 ## Rules that must always hold
 Rules 1 to 4 take it that the source answers correctly, however few rows each answer has, and that it keeps the promise of `fills_answers` if I made it.
@@ -22,7 +16,8 @@ Rules 1 to 4 take it that the source answers correctly, however few rows each an
 
 ## Other rules
 - Cursors move past the rows that the filter rejected, so a page's edge may be beyond its last item.
-- A full page never costs another fetch just to learn whether it's the last.
+- If the filter's answer for an item changes during a walk, the one that counts is the one when the walk moves past the item. A match that doesn't fit on a page is fetched and judged again for the next.
+- A scan's request spends the budget once, when its answer is accepted, so a caller that keeps retrying after refusals is never stopped. `pager.page` fails at the first refusal.
 - Both edges of an empty source's page are `:outside`, so polling in either direction finds whatever is added.
 - A scan that's finished before any fetch has its cursor as both edges. If that's `:outside`, `previous()` or `next()` offers only the way on.
 - An answer may have more rows than the request's limit.
