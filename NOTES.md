@@ -4,7 +4,7 @@
 None.
 
 ## Rules that must always hold
-Rules 1 to 4 take it that the source answers correctly, however few rows each answer has, and that it keeps the promise of `fills_answers` if I made it.
+What these say about missing no items assumes that the source answers correctly, however few rows each answer has, and that it keeps the promise of `fills_answers` if I made it.
 
 1. A walk in one direction never misses a matching item that stays present and keeps its key, whatever else comes and goes, including the cursor's own item.
 2. A walk in one direction never shows such an item twice.
