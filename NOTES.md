@@ -14,13 +14,24 @@ What these say about missing no items assumes that the source answers correctly,
 6. A cursor that I turn into text comes back as the same cursor.
 7. Unless I made the promise, no page says that it reached the source's end in the walk's direction until an answer has come back empty.
 
+With several sources, rules 4 to 7 hold of them all together, and so do these:
+
+8. A walk in one direction never shows a key twice or out of order. It misses no item that stays in one source and keeps its key, if all its copies match.
+9. If the sources don't change, the joined pages equal merging them, keeping each key's copy from the lowest-numbered source, and then filtering.
+10. A walk moves past a key only when every source has ended or has answered as far as that key.
+11. Unless I finish it early, a page moves past a row or reaches the end. So a budget smaller than the number of sources is refused before any request.
+12. The order in which I answer a scan's requests makes no difference to its page, and one page never fetches a row twice from a source.
+13. A list of one source gives the same requests and pages as that source does alone.
+
 ## Other rules
 - Cursors move past the rows that the filter rejected, so a page's edge may be beyond its last item.
 - If the filter's answer for an item changes during a walk, the one that counts is the one when the walk moves past the item. A match that doesn't fit on a page is fetched and judged again for the next.
-- A scan's request spends the budget once, when its answer is accepted, so a caller that keeps retrying after refusals is never stopped. `pager.page` fails at the first refusal.
+- A scan's request spends the budget once, when its answer is accepted, so a caller that keeps retrying after refusals is never stopped. `pager.page` and `pager.merged_page` fail at the first refusal.
 - Both edges of an empty source's page are `:outside`, so polling in either direction finds whatever is added.
-- A scan that's finished before any fetch has its cursor as both edges. If that's `:outside`, `previous()` or `next()` offers only the way on.
+- A scan that's finished before it has moved past a row has its cursor as both edges. If that's `:outside`, `previous()` or `next()` offers only the way on.
 - An answer may have more rows than the request's limit.
-- Supplying rows to a scan that has no request is the caller's bug, and panics.
+- Supplying rows to a scan that has no request, or for a source that has none, is the caller's bug, and panics. A source that the budget has left out has none.
+- Two keys are the same if neither precedes the other, even if they're spelled differently. A cursor, or a request for more, then has the spelling of the copy that counts.
+- If more sources are due than the budget has left, the lowest are still asked, though their answers can't move the walk.
 - An item whose key changes during a walk may be missed, or seen again under its new key.
 - A token's checksum has 32 bits, and covers the listing's name and the cursor.
