@@ -131,6 +131,23 @@ pub fn Scan.supply(edit self, take rows: List<Item>) fails BadAnswer {
   }
 }
 
+// Moves past one row, for a MergedScan. It returns false, and stays where it is, if the row is a
+// match that doesn't fit.
+fn Scan.pass(edit self, take row: Item, take key: K) -> Bool {
+  spec passed = @passed + [row]
+  if @pager.matches(row) {
+    if @items.size == @pager.page_size { return false }
+    @items.push(row)
+    if @items.size == @pager.page_size { @progress = :full }
+  }
+
+  if not @has_fetched { @near_edge = just_past(key, @direction.opposite()) }
+  @has_fetched = true
+  @position = just_past(key, @direction)
+  @passed = proof_only(passed)
+  true
+}
+
 // This has a name so that `page_safely` can allow it, and no other panic.
 internal fn supplied_unasked() -> never {
   panic("rows were supplied to a scan that had no request")
