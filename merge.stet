@@ -51,6 +51,25 @@ fn Fetched.comes_before(self, other: Fetched<Item, K>, direction: Direction) -> 
     or (not direction.meets_first(other.key, @key) and @source < other.source)
 }
 
+// Returns the page that lies next to a cursor, in sources that are numbered from 0. It calls
+// `fetch` with a source's number and a request for that source. To make the requests yourself, or
+// several at once, use `merged_scan`.
+pub fn Pager.merged_page<Item: Owned, K: SortKey, E>(
+  self,
+  direction: Direction,
+  cursor: Cursor<K>,
+  source_count: Size,
+  fetch: fn(Size, Request<K>) -> List<Item> fails E,
+) -> Page<Item, K> fails E | BadSourceAnswer | BudgetTooSmall {
+  var scan = @merged_scan(direction, cursor, source_count)
+  while scan.merged.request() is some(request) and scan.due.size > 0 {
+    source = scan.due[0]
+    scan.supply(source, fetch(source, request))
+  }
+
+  scan.finish()
+}
+
 // Starts on the page that lies next to a cursor, in sources that are numbered from 0. Answer each
 // of its `requests` with `supply`, and then call `finish`.
 pub fn Pager.merged_scan(
