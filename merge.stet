@@ -30,11 +30,33 @@ pub type MergedScan<Item: Owned, K: SortKey> {
   internal readonly merged: Scan<Item, K>,
 
   // The sources that haven't ended, and have no rows waiting. The lowest is first.
-  due: Deque<Size>,
+  internal readonly due: Deque<Size>,
 
   // The rows that have been fetched, and that the walk hasn't moved past.
   waiting: Heap<Fetched<Item, K>>,
+
+  internal readonly source_count: ProofOnly<Size>,
+  internal readonly answers: ProofOnly<List<Answer<Item, K>>> = proof_only([]),
 }
+  // It has passed the first copy of each key that was fetched, and gone no further than every
+  // source has answered.
+  claim @merged.pager.are_first_copies(@merged.passed, @answers)
+  claim @merged.pager.skips_no_row(@merged.passed, @answers, @merged.onward(), @merged.direction)
+  claim @merged.pager.outruns_no_source(
+    @source_count,
+    @answers,
+    @merged.origin,
+    @merged.onward(),
+    @merged.direction,
+  )
+
+  claim every row in @merged.passed { not @merged.is_ahead(@merged.pager.key_of(row)) }
+  claim every source in @due.items() { source < @source_count }
+
+  // While the page has room, nothing further on is lost.
+  claim if @merged.progress is :short { @waits_in_order() }
+  claim if @merged.progress is :short { @holds_the_rest() }
+  claim if @merged.progress is :short { @will_ask_for_the_rest() }
 
 type Fetched<Item: Owned, K: SortKey> {
   row: Item,
@@ -61,13 +83,52 @@ pub fn Pager.merged_page<Item: Owned, K: SortKey, E>(
   source_count: Size,
   fetch: fn(Size, Request<K>) -> List<Item> fails E,
 ) -> Page<Item, K> fails E | BadSourceAnswer | BudgetTooSmall {
-  var scan = @merged_scan(direction, cursor, source_count)
-  while scan.merged.request() is some(request) and scan.due.size > 0 {
-    source = scan.due[0]
-    scan.supply(source, fetch(source, request))
+  // The page is a merge of answers that were fetched, and gets past a row unless there are none.
+  claim if succeeds {
+    any merge: Merge<Item, K> {
+      @is_merged_page(cursor, direction, source_count, merge.passed, merge.answers, result)
+        and were_answered(merge.answers)
+        and (merge.passed.size > 0 or result.is_at_end(direction))
+    }
   }
 
-  scan.finish()
+  // It's never too long, and it's only short at the end, or if it was cut short.
+  claim if succeeds { result.items.size <= @page_size }
+  claim if succeeds {
+    result.is_cut_short == (result.items.size < @page_size and not result.is_at_end(direction))
+  }
+
+  // It keeps to its budget, and is only cut short once that's spent.
+  claim if @max_fetches is some(budget) { ask.calls.size <= budget }
+  claim if succeeds and result.is_cut_short { @max_fetches == ask.calls.size }
+  claim if @max_fetches is some(budget) and budget < source_count { fails and ask never called }
+
+  var scan = @merged_scan(direction, cursor, source_count)
+  while scan.merged.request() is some(request) and scan.due.size > 0 {
+    invariant identical(scan.merged.pager, self) and scan.merged.direction == direction
+    invariant identical(scan.merged.origin, cursor) and scan.source_count == source_count
+    invariant scan.can_move() and were_answered(scan.answers)
+    invariant if @max_fetches is some(budget) {
+      scan.merged.fetches_left == budget - ask.calls.size
+    }
+
+    source = scan.due[0]
+    scan.supply(source, ask(source, request, fetch))
+  }
+
+  spec witness = Merge { passed: scan.merged.passed, answers: scan.answers }
+  page = scan.finish()
+  prove @is_merged_page(cursor, direction, source_count, witness.passed, witness.answers, page)
+  page
+}
+
+// Claims can't name a closure's calls, so every fetch goes through here.
+internal fn ask<K: SortKey, Item: Owned, E>(
+  source: Size,
+  request: Request<K>,
+  fetch: fn(Size, Request<K>) -> List<Item> fails E,
+) -> List<Item> fails E {
+  fetch(source, request)
 }
 
 // Starts on the page that lies next to a cursor, in sources that are numbered from 0. Answer each
@@ -78,18 +139,36 @@ pub fn Pager.merged_scan(
   cursor: Cursor<K>,
   source_count: Size,
 ) -> MergedScan<Item, K> fails BudgetTooSmall {
+  claim fails == (@max_fetches is some(budget) and budget < source_count)
+  claim if succeeds {
+    identical(result.merged.pager, self)
+      and result.merged.direction == direction
+      and identical(result.merged.origin, cursor)
+      and result.merged.fetches_left == @max_fetches
+      and result.source_count == source_count
+      and result.answers.size == 0
+      and result.can_move()
+  }
+
   if @max_fetches is some(max_fetches) and max_fetches < source_count {
     fail BudgetTooSmall { max_fetches, source_count }
   }
 
   var merged = @scan(direction, cursor)
   if source_count == 0 { merged.progress = :exhausted }
-  MergedScan { merged, due: Deque.of(List<Size>.filled_by(source_count, n => n)), waiting: Heap() }
+  due = Deque.of(List<Size>.filled_by(source_count, source => source))
+  prove every source in 0..source_count { due.items()[source] == source }
+  MergedScan { merged, due, waiting: Heap(), source_count: proof_only(source_count) }
 }
 
 // Returns the requests that are due and unanswered, lowest source first. There are none if the page
 // is ready or the budget is spent.
 pub fn MergedScan.requests(self) -> List<SourceRequest<K>> {
+  claim result.size == if @merged.request() is none { 0 } else { @request_count() }
+  claim every at, each in result {
+    each.source == @due[at] and identical(some(each.request), @merged.request())
+  }
+
   request = @merged.request() else return []
   List.filled_by(@request_count(), at => SourceRequest { source: @due[at], request })
 }
@@ -101,6 +180,9 @@ inline fn MergedScan.request_count(self) -> Size {
 
 // Returns where a source is among those that are asked.
 fn MergedScan.find_asked(self, source: Size) -> Size? {
+  claim if result is some(at) { at < @due.size and @due[at] == source }
+  claim (result is none) == every at in 0..@request_count() { @due[at] != source }
+
   for at in 0..@request_count() {
     if @due[at] == source { return at }
   }
@@ -111,44 +193,163 @@ fn MergedScan.find_asked(self, source: Size) -> Size? {
 // Takes a source's answer to its request. An answer that's refused changes nothing, so the request
 // can be tried again.
 pub fn MergedScan.supply(edit self, source: Size, take rows: List<Item>) fails BadSourceAnswer {
+  claim if (old @merged).request() is some(asked)
+      and @merged.pager.keys_of(old rows) returns found {
+    succeeds == asked.is_in_order(found)
+  }
+
+  claim if fails BadSourceAnswer(refusal) { refusal.source == source }
+  claim if fails { identical(self, old self) }
+  claim @is_same_page_as(old self)
+  claim if succeeds and (old @merged).request() is some(request) {
+    identical(@answers, old @answers + [Answer { source, request, rows: old rows }])
+  }
+
+  claim if succeeds and old @merged.fetches_left is some(left) { @merged.fetches_left == left - 1 }
+  claim if succeeds and (old self).can_move() { @can_move() }
+
   request = @merged.request() else supplied_unasked()
   place = @find_asked(source) else supplied_unasked()
   keys = @merged.pager.keys_of(rows)
   request.check(keys) catch problem { fail BadSourceAnswer { source, problem } }
 
+  spec answer = Answer { source, request, rows }
   _ = @due.remove(place)
   if @merged.fetches_left is some(left) { @merged.fetches_left = left - 1 }
   has_ended = if @merged.pager.fills_answers { rows.size < request.limit } else { rows.is_empty() }
-  for at, row in take rows {
-    has_sequel = at == keys.size - 1 and not has_ended
-    @waiting.push(
-      Fetched { row, key: keys[at], source, has_sequel },
-      (a, b) => a.comes_before(b, request.direction),
-    )
-  }
-
+  hold(edit @waiting, request.direction, source, rows, keys, has_ended)
+  @answers = proof_only(@answers + [answer])
   @advance()
 }
 
 // Moves past every key that the answers have settled, as far as the first match that doesn't fit.
 fn MergedScan.advance(edit self) {
-  direction = @merged.direction
+  proved require @merged.progress is :short
+  claim @is_same_page_as(old self) and identical(@answers, old @answers)
+  claim @merged.fetches_left == old @merged.fetches_left
+  claim if old @due.size > 0 {
+    identical(self, old self)
+  } else {
+    @merged.passed.size > 0 or @merged.progress is :exhausted
+  }
+
+  claim @merged.progress is not :short or @due.size > 0
+
   while @due.is_empty() {
-    first = @waiting.pop((a, b) => a.comes_before(b, direction)) else {
+    invariant @merged.progress is not :exhausted
+    invariant @waits_in_order()
+    invariant @holds_the_rest()
+    invariant @will_ask_for_the_rest()
+
+    first = pop_copies(edit @waiting, @merged.direction, edit @due) else {
       @merged.progress = :exhausted
       return
-    }
-
-    if first.has_sequel { @due.push_back(first.source) }
-    while @waiting.peek() is some(next) and not direction.meets_first(first.key, next.key) {
-      if next.has_sequel { @due.push_back(next.source) }
-      _ = @waiting.pop((a, b) => a.comes_before(b, direction))
     }
 
     if not @merged.pass(first.row, first.key) { return }
   }
 }
 
+// Adds an answer's rows to those that are waiting.
+fn hold<Item: Owned, K: SortKey>(
+  edit waiting: Heap<Fetched<Item, K>>,
+  direction: Direction,
+  source: Size,
+  take rows: List<Item>,
+  keys: [K],
+  has_ended: Bool,
+) {
+  require keys.size == rows.size
+  proved require is_walk_heap(waiting, direction)
+  claim is_walk_heap(waiting, direction)
+  claim is_added(old waiting.items(), source, old rows, keys, has_ended, waiting.items())
+
+  for at, row in take rows {
+    invariant is_walk_heap(waiting, direction)
+    invariant is_added(
+      old waiting.items(),
+      source,
+      (old rows)[..at],
+      keys,
+      has_ended,
+      waiting.items(),
+    )
+
+    has_sequel = at == keys.size - 1 and not has_ended
+    waiting.push(
+      Fetched { row, key: keys[at], source, has_sequel },
+      (a, b) => a.comes_before(b, direction),
+    )
+  }
+}
+
+// Removes every copy of the next item, and returns the one that counts. Each source that this
+// leaves with no rows, and that hasn't ended, becomes due.
+fn pop_copies<Item: Owned, K: SortKey>(
+  edit waiting: Heap<Fetched<Item, K>>,
+  direction: Direction,
+  edit due: Deque<Size>,
+) -> Fetched<Item, K>? {
+  proved require is_walk_heap(waiting, direction)
+  claim is_walk_heap(waiting, direction)
+  claim (result is none) == (old waiting.size == 0)
+  claim if result is none { identical(waiting, old waiting) and identical(due, old due) }
+  claim if result is some(first) {
+    waiting.size < old waiting.size
+      and includes(old waiting.items(), first)
+      and (every each in old waiting.items() { not each.comes_before(first, direction) })
+      and (every each in waiting.items() {
+        includes(old waiting.items(), each) and direction.meets_first(first.key, each.key)
+      })
+      and every each in old waiting.items() {
+        includes(waiting.items(), each)
+          or (not direction.meets_first(first.key, each.key)
+            and (not each.has_sequel or due.items().has(each.source)))
+      }
+  }
+
+  claim every source in due.items() {
+    (old due).items().has(source) or any each in old waiting.items() { each.source == source }
+  }
+
+  first = try waiting.pop((a, b) => a.comes_before(b, direction))
+  if first.has_sequel { due.push_back(first.source) }
+  while waiting.peek() is some(next) and not direction.meets_first(first.key, next.key) {
+    invariant is_walk_heap(waiting, direction)
+    invariant every each in waiting.items() { includes(old waiting.items(), each) }
+    invariant every each in old waiting.items() {
+      includes(waiting.items(), each)
+        or (not direction.meets_first(first.key, each.key)
+          and (not each.has_sequel or due.items().has(each.source)))
+    }
+
+    invariant every source in due.items() {
+      (old due).items().has(source) or any each in old waiting.items() { each.source == source }
+    }
+
+    if next.has_sequel { due.push_back(next.source) }
+    _ = waiting.pop((a, b) => a.comes_before(b, direction))
+  }
+
+  proof heap_root_is_minimum(waiting.items(), (a, b) => a.comes_before(b, direction))
+  first
+}
+
 // Returns the page. Calling this while there are still requests cuts the page short, with all that
 // the accepted answers settle.
-pub fn MergedScan.finish(take self) -> Page<Item, K> { @merged.finish() }
+pub fn MergedScan.finish(take self) -> Page<Item, K> {
+  spec merged = old @merged
+  claim merged.pager.is_merged_page(
+    merged.origin,
+    merged.direction,
+    old @source_count,
+    merged.passed,
+    old @answers,
+    result,
+  )
+  claim result.is_at_end(merged.direction) == (merged.progress is :exhausted)
+  claim result.items.size <= merged.pager.page_size
+  claim result.is_cut_short == (merged.progress is :short)
+
+  @merged.finish()
+}

@@ -3,11 +3,11 @@
 // The laws are about one sample listing: rows by falling rank and then by rising id. Each row says
 // whether it passes the filter, which stands for any filter.
 import ./keyset {
-  Ascending, Count, Cursor, Descending, Direction, Page, Pager, Passed, Request, Scan, SortKey,
-  got_fewer, supplied_unasked,
+  Ascending, BudgetTooSmall, Count, Cursor, Descending, Direction, MergedScan, Page, Pager, Passed,
+  Request, Scan, SortKey, ask, got_fewer, supplied_unasked,
 }
 
-part proofs/pages
+part proved_merges, proofs/pages
 
 pub data Row { rank: Int, id: Int, is_wanted: Bool, contents: Int }
 pub type RowKey = (Descending<Int>, Ascending<Int>)

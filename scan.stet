@@ -134,6 +134,19 @@ pub fn Scan.supply(edit self, take rows: List<Item>) fails BadAnswer {
 // Moves past one row, for a MergedScan. It returns false, and stays where it is, if the row is a
 // match that doesn't fit.
 fn Scan.pass(edit self, take row: Item, take key: K) -> Bool {
+  proved require identical(key, @pager.key_of(row))
+    and @is_ahead(key)
+    and @progress is not :exhausted
+  claim identical(@pager, old @pager) and @direction == old @direction
+  claim identical(@origin, old @origin) and @fetches_left == old @fetches_left
+  claim @progress is not :exhausted
+  claim if result {
+    identical(@passed, old @passed + [old row])
+      and identical(@position, just_past(old key, @direction))
+  } else {
+    identical(self, old self) and @progress is :full
+  }
+
   spec passed = @passed + [row]
   if @pager.matches(row) {
     if @items.size == @pager.page_size { return false }
