@@ -107,7 +107,8 @@ pub fn Pager.merged_page<Item: Owned, K: SortKey, E>(
   while scan.merged.request() is some(request) and scan.due.size > 0 {
     invariant identical(scan.merged.pager, self) and scan.merged.direction == direction
     invariant identical(scan.merged.origin, cursor) and scan.source_count == source_count
-    invariant scan.can_move() and were_answered(scan.answers)
+    invariant scan.can_move()
+    invariant were_answered(scan.answers)
     invariant if @max_fetches is some(budget) {
       scan.merged.fetches_left == budget - ask.calls.size
     }
@@ -147,6 +148,7 @@ pub fn Pager.merged_scan(
       and result.merged.fetches_left == @max_fetches
       and result.source_count == source_count
       and result.answers.size == 0
+      and result.due.size == source_count
       and result.can_move()
   }
 
@@ -207,6 +209,9 @@ pub fn MergedScan.supply(edit self, source: Size, take rows: List<Item>) fails B
 
   claim if succeeds and old @merged.fetches_left is some(left) { @merged.fetches_left == left - 1 }
   claim if succeeds and (old self).can_move() { @can_move() }
+  claim if succeeds and @merged.passed.size == 0 and @merged.progress is not :exhausted {
+    old @merged.passed.size == 0 and @due.size == old @due.size - 1
+  }
 
   request = @merged.request() else supplied_unasked()
   place = @find_asked(source) else supplied_unasked()

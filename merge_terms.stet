@@ -16,7 +16,7 @@ internal spec data Merge<Item: Exact, K: SortKey> {
 }
 
 // Whether `fetch` has given each of these answers.
-spec fn were_answered<Item: Owned, K: SortKey>(answers: [Answer<Item, K>]) -> Bool {
+internal spec fn were_answered<Item: Owned, K: SortKey>(answers: [Answer<Item, K>]) -> Bool {
   every answer in answers {
     any ask<K, Item>(source, request, _) returned rows {
       source == answer.source

@@ -10,7 +10,7 @@ pub type Pager<Item: Owned, K: SortKey> {
   functions: Frozen<Functions<Item, K>>,
   internal readonly page_size: Count,
   batch_size: Count?,
-  max_fetches: Count?,
+  internal readonly max_fetches: Count?,
   internal readonly fills_answers: Bool,
 }
 

@@ -3,11 +3,12 @@
 // The laws are about one sample listing: rows by falling rank and then by rising id. Each row says
 // whether it passes the filter, which stands for any filter.
 import ./keyset {
-  Ascending, BudgetTooSmall, Count, Cursor, Descending, Direction, MergedScan, Page, Pager, Passed,
-  Request, Scan, SortKey, ask, got_fewer, supplied_unasked,
+  Answer, Ascending, BudgetTooSmall, Count, Cursor, Descending, Direction, Merge, MergedScan, Page,
+  Pager, Passed, Request, Scan, SortKey, SourceRequest, ask, got_fewer, supplied_unasked,
+  were_answered,
 }
 
-part proved_merges, proofs/pages
+part proved_merges, proofs/pages, proofs/merged_pages
 
 pub data Row { rank: Int, id: Int, is_wanted: Bool, contents: Int }
 pub type RowKey = (Descending<Int>, Ascending<Int>)

@@ -2,9 +2,150 @@
 
 part of proved
 
+// The rows of a source are `histories[source][n]` at the nth fetch from any of them, so anything
+// may change between two fetches. The nth answer has at most `caps[n]` rows, if there are caps.
+// Each last state, and the last cap, last for good.
+pub type Sources { histories: List<History>, caps: List<Count>, fetches: Size = 0 }
+  claim every history in @histories { history.size > 0 }
+  claim every history in @histories {
+    every state in history { is_ordered(:forward, state) }
+  }
+
+pub type History = List<List<Row>>
+
 // The two ways to get a page. A scan gets one answer for each number, which picks one of the
 // requests that it shows, and is then finished. So it may be answered in any order, and stop early.
 pub type MergedWay = page | scan(List<Size>)
+
+// Gets one page, with a pager that's made from the user's settings.
+pub fn get_merged_page(
+  settings: Settings,
+  way: MergedWay,
+  direction: Direction,
+  cursor: Cursor<RowKey>,
+  edit sources: Sources,
+) -> Page<Row, RowKey> {
+  spec histories = old sources.histories
+  proved require keeps_promise(settings.fills_answers, sources.caps)
+  proved require can_ask_all(settings, sources.histories.size)
+
+  // Sources that answer correctly are never refused.
+  claim succeeds
+  claim identical(sources.histories, histories) and identical(sources.caps, old sources.caps)
+
+  // The page is in order, and has only matches from ahead of the cursor, each in a copy that may
+  // count. Its edges lead to none of them, and its way back leads to all that's behind the cursor.
+  // An item that has to be seen is on the page or further on.
+  claim if succeeds {
+    asks_only_sources(histories.size)
+      and is_sound(settings.filter, direction, cursor, result)
+      and (every row in result.items { may_count(histories, row) })
+      and misses_nothing(settings.filter, direction, cursor, histories, result)
+  }
+
+  // It moves past a row or reaches the end, unless the user stops its scan before it could have
+  // heard from every source.
+  claim if succeeds and hears_all(way, histories.size) {
+    asks_only_sources(histories.size) and moves_on(direction, cursor, histories, result)
+  }
+
+  pager = pager_for(settings)
+  match way {
+    :page => call_merged_page(pager, settings.filter, direction, cursor, edit sources)
+    :scan(picks) => run_merged_scan(pager, settings.filter, picks, direction, cursor, edit sources)
+  }
+}
+
+fn Sources.fetch(edit self, source: Size, request: Request<RowKey>) -> List<Row> {
+  claim identical(@histories, old @histories) and identical(@caps, old @caps)
+  claim is_ordered(request.direction, result)
+    and every row in result { request.covers(key_of(row)) }
+  claim is_correct(@histories, @caps.size == 0, source, request, result)
+
+  now = @fetches
+  @fetches += 1
+  history = @histories[source]
+  answer(request, history[min(now, history.size - 1)], cap_at(@caps, now))
+}
+
+// Walks from a cursor, and gets a page in each of these ways. So it may stop at any page. The rows
+// are in the order that it came to them.
+pub fn merged_walk(
+  settings: Settings,
+  ways: [MergedWay],
+  direction: Direction,
+  origin: Cursor<RowKey>,
+  edit sources: Sources,
+) -> Walk {
+  spec histories = old sources.histories
+  spec filter = settings.filter
+  proved require keeps_promise(settings.fills_answers, sources.caps)
+  proved require can_ask_all(settings, sources.histories.size)
+  claim succeeds
+
+  // No key is seen twice, or out of order.
+  claim if succeeds { is_ordered(direction, result.rows) }
+
+  // Nothing is seen that doesn't belong, or that going on could show again.
+  claim if succeeds {
+    every row in result.rows {
+      filter.keeps(row)
+        and may_count(histories, row)
+        and is_between(origin, result.onward, direction, key_of(row))
+    }
+  }
+
+  // An item that stays in one source, and whose copies match, has been seen or is still to come.
+  claim if succeeds {
+    every key: RowKey {
+      if must_be_seen(filter, histories, key) and is_ahead(origin, direction, key) {
+        has_match(filter, result.rows, key) or leads_to(result.onward, direction, key)
+      }
+    }
+  }
+
+  // If no source changes, it has seen just the first copies that match, as far as it went.
+  claim if succeeds and are_unchanging(histories) {
+    every row: Row {
+      result.rows.has(row)
+        == (is_first_copy(histories, row)
+          and filter.keeps(row)
+          and is_between(origin, result.onward, direction, key_of(row)))
+    }
+  }
+
+  var seen = List<Row>(), next: Cursor<RowKey>? = origin
+  for way in ways {
+    // What has been seen is in order and behind the cursor, so no later page can repeat it.
+    invariant identical(sources.histories, histories) and identical(sources.caps, old sources.caps)
+    invariant is_ordered(direction, seen)
+    invariant every row in seen {
+      filter.keeps(row)
+        and may_count(histories, row)
+        and is_between(origin, next, direction, key_of(row))
+    }
+
+    invariant every key: RowKey {
+      if leads_to(next, direction, key) { is_ahead(origin, direction, key) }
+    }
+
+    // No page skips an item that has to be seen.
+    invariant every key: RowKey {
+      if must_be_seen(filter, histories, key) and is_ahead(origin, direction, key) {
+        has_match(filter, seen, key) or leads_to(next, direction, key)
+      }
+    }
+
+    cursor = next else break
+    page = get_merged_page(settings, way, direction, cursor, edit sources)
+    in_walk_order = if direction is :forward { copy page.items } else { page.items.reversed() }
+    seen.extend(in_walk_order)
+    next = onward(page, direction)
+  }
+
+  proof first_copies_count(filter, histories)
+  Walk { rows: seen, onward: next }
+}
 
 // Gets one page from any answers at all, right or wrong, and counts its fetches.
 pub fn spend_merged_budget(
@@ -94,4 +235,76 @@ pub fn go_on_safely(edit scan: MergedScan<Row, RowKey>, source: Size, rows: List
 
 spec fn can_ask_all(settings: Settings, source_count: Int) -> Bool {
   if settings.max_fetches is some(budget) { budget >= source_count }
+}
+
+spec fn hears_all(way: MergedWay, source_count: Int) -> Bool {
+  if way is :scan(picks) { picks.size >= source_count }
+}
+
+// Whether a source had this row, and no lower source had its key throughout.
+spec fn may_count(histories: [History], row: Row) -> Bool {
+  any source in 0..histories.size {
+    was_in(histories[source], row)
+      and every lower in 0..source { not stays(:left_out, histories[lower], key_of(row)) }
+  }
+}
+
+// Whether a key stays in one source, and its copies there and in lower sources all match.
+spec fn must_be_seen(filter: Filter, histories: [History], key: RowKey) -> Bool {
+  any source in 0..histories.size {
+    stays(:left_out, histories[source], key)
+      and every other in 0..=source { all_copies_match(filter, histories[other], key) }
+  }
+}
+
+spec fn all_copies_match(filter: Filter, history: History, key: RowKey) -> Bool {
+  every state in history {
+    every row in state {
+      if key_of(row) == key { filter.keeps(row) }
+    }
+  }
+}
+
+spec fn misses_nothing(
+  filter: Filter,
+  direction: Direction,
+  cursor: Cursor<RowKey>,
+  histories: [History],
+  page: Page<Row, RowKey>,
+) -> Bool {
+  every key: RowKey {
+    if must_be_seen(filter, histories, key) and is_ahead(cursor, direction, key) {
+      has_match(filter, page.items, key) or leads_to(onward(page, direction), direction, key)
+    }
+  }
+}
+
+// Whether the way on, if there is one, is past a row that some source had.
+spec fn moves_on(
+  direction: Direction,
+  cursor: Cursor<RowKey>,
+  histories: [History],
+  page: Page<Row, RowKey>,
+) -> Bool {
+  next = onward(page, direction) else return true
+  any history in histories {
+    any state in history {
+      any row in state { is_between(cursor, next, direction, key_of(row)) }
+    }
+  }
+}
+
+spec fn are_unchanging(histories: [History]) -> Bool {
+  every history in histories { history.size == 1 }
+}
+
+// Whether a source has this row, and no lower source has a row with its key.
+spec fn is_first_copy(histories: [History], row: Row) -> Bool {
+  any source in 0..histories.size {
+    was_in(histories[source], row) and every lower in 0..source {
+      every state in histories[lower] {
+        every other in state { key_of(other) != key_of(row) }
+      }
+    }
+  }
 }
