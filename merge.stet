@@ -218,7 +218,12 @@ pub fn MergedScan.supply(edit self, source: Size, take rows: List<Item>) fails B
   keys = @merged.pager.keys_of(rows)
   request.check(keys) catch problem { fail BadSourceAnswer { source, problem } }
 
+  // The new rows are all ahead of the walk, so none is an earlier copy of one that it has passed.
   spec answer = Answer { source, request, rows }
+  prove every key in keys { request.covers(key) }
+  prove every row in @merged.passed { not @merged.pager.has_key(rows, @merged.pager.key_of(row)) }
+  proof first_copies_stay(@merged.pager, @merged.passed, @answers, answer)
+
   _ = @due.remove(place)
   if @merged.fetches_left is some(left) { @merged.fetches_left = left - 1 }
   has_ended = if @merged.pager.fills_answers { rows.size < request.limit } else { rows.is_empty() }
@@ -245,13 +250,27 @@ fn MergedScan.advance(edit self) {
     invariant @waits_in_order()
     invariant @holds_the_rest()
     invariant @will_ask_for_the_rest()
+    decreases @waiting.size
 
+    spec earlier = @merged
     first = pop_copies(edit @waiting, @merged.direction, edit @due) else {
       @merged.progress = :exhausted
       return
     }
 
+    // Every fetched row that's ahead of the walk is a copy of this one, or is beyond it.
+    prove every answer in @answers {
+      every row in answer.rows {
+        key = @merged.pager.key_of(row)
+        if @merged.is_ahead(key) { not @merged.direction.meets_first(key, first.key) }
+      }
+    }
+
+    spec next = first
     if not @merged.pass(first.row, first.key) { return }
+
+    // So passing it skips none.
+    proof no_row_is_skipped(earlier, @merged, @answers, next.row)
   }
 }
 
@@ -299,9 +318,9 @@ fn pop_copies<Item: Owned, K: SortKey>(
   claim is_walk_heap(waiting, direction)
   claim (result is none) == (old waiting.size == 0)
   claim if result is none { identical(waiting, old waiting) and identical(due, old due) }
+  claim if result is not none { waiting.size < old waiting.size }
   claim if result is some(first) {
-    waiting.size < old waiting.size
-      and includes(old waiting.items(), first)
+    includes(old waiting.items(), first)
       and (every each in old waiting.items() { not each.comes_before(first, direction) })
       and (every each in waiting.items() {
         includes(old waiting.items(), each) and direction.meets_first(first.key, each.key)
