@@ -1,6 +1,6 @@
 # keyset
 
-Pages forward and backward through any ordered source, by remembering the key at each page's edge. It refills pages that a filter leaves short, and holds its place while items are inserted and deleted. It does no I/O: it says which range to fetch, and you hand it the rows.
+Pages forward and backward through any ordered source, or [several as one](#several-sources), by remembering the key at each page's edge. It refills pages that a filter leaves short, and holds its place while items are inserted and deleted. It does no I/O: it says which range to fetch, and you hand it the rows.
 
 Add it to a program with `stet add PATH_TO_THIS_FOLDER local/keyset`.
 
@@ -64,7 +64,7 @@ A cursor is a gap in the order, and leads either way: `:before(key)`, `:after(ke
 |-|-|
 | `items` | The matches, always in sort order. |
 | `next()`, `previous()` | The cursor to go `:forward` or `:backward` from, or none if the page is known to be at that end (`is_last`, `is_first`). The page that it leads to may be empty. |
-| `end`, `start` | The same cursors, even at an end. Poll from them for items that are added later. If a scan from `:outside` was finished before any fetch, both lead to the whole source, so get that page again first. |
+| `end`, `start` | The same cursors, even at an end. Poll from them for items that are added later. If a scan from `:outside` was finished before it had an answer from every source, both lead to the whole source, so get that page again first. |
 | `is_cut_short` | The budget ran out, or the scan was finished early. The page may be empty, so **end a walk when there's no cursor, and not when there are no items.** |
 
 `cursor.encode(listing)` returns a URL-safe token. `Cursor<K>.decode(token, listing)` fails with `BadToken` if it's damaged, was made for another listing, or has `Ascending` in place of `Descending` or the reverse. It can't tell apart types that are written alike, such as `Decimal(2)` and `Decimal(3)`, or two `SortKey`s of your own with the same fields. So **rename the listing whenever its key changes.** A token is neither signed nor secret, and it may hold the key of a row that the filter rejected. So enforce access in the source, and not in the filter.
@@ -90,6 +90,57 @@ By default, nothing else is. A source may give a different number of rows each t
 
 A cursor or a token works with either kind of pager.
 
+## Several sources
+Any pager can page through several sources as one, such as a live table and its archive. They share its key, filter, sizes and promise of `fills_answers`, so only make the promise if they all keep it. You say how many there are for each page, and your closure is given a source's number, from 0, with each request.
+
+```stet
+import local/keyset { Ascending, Cursor, Pager }
+
+data Order { id: Int, is_paid: Bool }
+
+fn by_id(order: Order) -> Ascending<Int> { Ascending(order.id) }
+fn is_paid(order: Order) -> Bool { order.is_paid }
+
+fn main() {
+  // Order 4 is in both. Its live copy has been refunded, and that's the one that counts.
+  live = List.filled_by(5, i => Order { id: 4 + i, is_paid: i > 0 })
+  archive = List.filled_by(4, i => Order { id: 1 + i, is_paid: true })
+  tables = [live, archive]
+  pager = Pager(by_id, page_size: 4, filter: is_paid, max_fetches: 10)
+
+  var cursor: Cursor<Ascending<Int>> = :outside
+  loop {
+    page = pager.merged_page(:forward, cursor, 2, (n, request) => request.select(tables[n], by_id))
+    Console.print("{page.items.map(order => order.id)}")  // [1, 2, 3, 5], and then [6, 7, 8]
+    cursor = page.next() else break
+  }
+}
+```
+
+To make the requests yourself, use a merged scan. `requests()` has all that are due and still unanswered, so you can send them at once, and supply their answers in any order. If you `finish` early, the page has all that the accepted answers settle.
+
+```stet
+var scan = pager.merged_scan(:forward, cursor, 2)
+loop {
+  requests = scan.requests()
+  if requests.is_empty() { break }
+  for due in requests { scan.supply(due.source, due.request.select(tables[due.source], by_id)) }
+}
+
+page = scan.finish()
+```
+
+- **Rows with the same key are one item.** The copy in the lowest-numbered source counts, and the filter judges only that copy. So if rows from different sources are different items, as the lines of two servers' logs are, make the server part of the key.
+- **Pages, cursors and tokens are the usual ones,** and still work after you add, remove or reorder sources, or go back to `pager.page`. A page is at the end once every source has ended and no row is left over. With no sources, it's empty and at the end.
+- **A page first asks every source.** The walk only moves past a key when each of them has ended or answered that far. A source is asked again, from where it stopped, once the walk has passed all of its last answer and the page still has room. `merged_page` sends requests that are due together lowest source first.
+- **`max_fetches` counts the requests to all the sources.** If more are due than it has left, the lowest sources get them. If it's smaller than the number of sources, `merged_page` and `merged_scan` fail with `BudgetTooSmall` before any request.
+- **A refused answer** fails with `BadSourceAnswer { source, problem }`, whose `problem` is the `BadAnswer`. In a scan, that request is still due.
+
+It has these limits:
+- Every page asks every source, and keeps one answer from each in memory. Rows that it doesn't get to are fetched again for the next page.
+- An item that moves between sources while a page is being fetched may be missed.
+- A poll doesn't find a row that a slow source adds behind the cursor.
+
 ## What's proved
 The laws in proved.stet are about a sample listing, whose key is a descending and an ascending integer. They hold with any filter or none, for any sizes and budget given to `Pager(…)`, with `fills_answers` or without, in either direction and from any cursor. Each page may come from `pager.page`, or from a scan that's finished at any point. With the promise, the source answers as `select` does. Without it, each of those answers may be cut to any number of rows from one up.
 
@@ -114,14 +165,31 @@ The laws in proved.stet are about a sample listing, whose key is a descending an
 
 A cursor comes back from its token. That's also proved for one key of three parts and one of four, each with a text part, and so is the way that those two sort.
 
+**With several sources,** the laws in proved_merges.stet hold for the same listing and pagers, and any number of sources. Each page may come from `merged_page`, or from a scan that's answered in any order and finished at any point. Each source answers as above, and may change between any two fetches.
+- Wherever a walk stops, it has seen no key twice or out of order, and nothing that didn't match, was never there or was behind its first cursor. It has seen no copy of a key that a lower source had throughout.
+- Each item ahead of the first cursor that stayed in one source and kept its key has been seen, or is ahead of the cursor that the walk would go on from, if its copies in that source and the lower ones all matched.
+- If no source changes, the joined pages are exactly the first copies that match, in order, between the first cursor and where the walk stopped.
+- A page moves past a row or reaches the end, unless its scan is finished with fewer answers than there are sources. Its way back leads to every key behind its cursor, and neither edge leads to its own items.
+- No correct answer is refused.
+- Whatever the sources answer, a page takes no more fetches than `max_fetches`, not counting a scan's refused answers, and has no more than `page_size` items. It's only short if it's the walk's last or was cut short, and only cut short once its budget is spent or you finish its scan early. A budget is refused just when it's smaller than the number of sources, and before any fetch.
+- `supply` refuses just the answers that are out of range, out of order or tied. A refusal names its source, and changes nothing.
+- No call of a scan can panic, unless `supply` is called for a source that has no request.
+
 **Only tested:**
 - Whole walks by other types of key. They're compared with a model, through tokens, for keys of three and four parts with texts, Bools and times, and for a nested key with a `SortKey` of the user's own.
 - Walks whose answers have more rows than the limit.
 - That with the promise, a full page is known to be at the end if its latest answer was short and all of its matches fit.
-- That a call of `pager.page` returns. The same loop, written out with a scan, is proved to end on a source that doesn't change. With no budget, a source that keeps growing can keep it going, and that's the loop that `stet add` mentions.
+- That a call of `pager.page` returns. The same loop, written out with a scan, is proved to end on a source that doesn't change. With no budget, a source that keeps growing can keep it going. That loop and `merged_page`'s are the two that `stet add` mentions.
 - That `pager.page` passes on a `BadAnswer`, or your own failure.
+- With several sources, these are compared with a model, for an integer key and for one with a `SortKey` of the user's own:
+  - Which requests are due and in what order, and so that a page never fetches a row twice from a source.
+  - That a scan gives the same page as `merged_page` in any order of answering, and has all that its answers settle when it's finished early.
+  - That a page is marked as the end as soon as every source has ended and no row is left over.
+  - That a list of one source gives the same requests and pages as `pager.page`.
+- That `merged_page` returns without a panic, and passes on a refusal or your own failure. That a token still works after the sources change, and that a poll finds new rows.
+- Merges of a million rows, from 2 sources and from 200,000 (test/large_merges.stet).
 - That a page allocates no more when the key or the filter carries a lot of data.
 - The token's format, tokens for other types of key, and refusing bad tokens.
 - That another program can add the package and run the examples above (test/readme_example.sh).
 
-**Checked at run time:** the range and order of each answer, and that `supply` is only called while there's a request. That's the package's one `panic`. Nothing checks that your source leaves no row out or keeps the promise of `fills_answers`, or that a `SortKey` of your own is a consistent order.
+**Checked at run time:** the range and order of each answer, and that `supply` is only called while there's a request, for that source if there are several. That's the package's one `panic`. Nothing checks that your source leaves no row out or keeps the promise of `fills_answers`, or that a `SortKey` of your own is a consistent order.

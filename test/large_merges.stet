@@ -1,6 +1,6 @@
 // Walks large merges in a built program. A cost for each row or request that grew with the number
-// of sources would take minutes here. The key has a text, so `stet prove` also shows that the claims
-// on merging can be proved for such a key.
+// of sources would take minutes here. The key has a text, so `stet prove` also shows that the
+// claims on merging can be proved for such a key.
 import keyset { Ascending, Count, Cursor, Pager, Request }
 
 type EntryKey = (Ascending<Text>, Ascending<Int>)

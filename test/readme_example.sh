@@ -31,3 +31,13 @@ example 2 | sed 's/^/    /' > scan
 example 1 | sed -e '/page = pager\.page(/{r scan' -e 'd;}' > src/main.stet
 grep -q 'scan\.finish()' src/main.stet
 expect_output '[1, 2, 4, 5]' '[7, 8]'
+
+example 3 > src/main.stet
+stet prove
+expect_output '[1, 2, 3, 5]' '[6, 7, 8]'
+
+# The fourth stands in for the third one's call of `pager.merged_page`.
+example 4 | sed 's/^./    &/' > scan
+example 3 | sed -e '/page = pager\.merged_page(/{r scan' -e 'd;}' > src/main.stet
+grep -q 'scan\.finish()' src/main.stet
+expect_output '[1, 2, 3, 5]' '[6, 7, 8]'
