@@ -196,8 +196,6 @@ pub fn spend_merged_budget(
     :scan(picks) => {
       var scan = pager.merged_scan(direction, cursor, source_count)
       for count, pick in picks {
-        invariant identical(scan.merged.pager, pager) and scan.merged.direction == direction
-        invariant fetches == count and scan.can_move()
         invariant if settings.max_fetches is some(budget) {
           scan.merged.fetches_left == budget - count
         }

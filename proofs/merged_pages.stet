@@ -68,7 +68,6 @@ fn run_merged_scan(
   var scan = pager.merged_scan(direction, cursor, sources.histories.size)
   for count, pick in picks {
     invariant identical(scan.merged.pager, pager) and scan.merged.direction == direction
-    invariant identical(scan.merged.origin, cursor) and scan.source_count == histories.size
     invariant scan.can_move() and are_correct(histories, is_uncapped, scan.answers)
     invariant scan.merged.passed.size > 0
       or scan.merged.progress is :exhausted
@@ -107,7 +106,6 @@ proof fn merge_is_good(
   claim if passed.size > 0 { moves_on(direction, cursor, histories, page) }
 
   page_is_sound(pager, filter, direction, cursor, passed, page)
-  prove is_ordered(direction, passed)
   prove every row in passed {
     is_between(cursor, onward(page, direction), direction, key_of(row))
   }

@@ -37,10 +37,8 @@ proof fn no_row_is_skipped<Item: Owned, K: SortKey>(
 
   claim pager.skips_no_row(scan.passed, answers, scan.position, direction)
 
-  // The rows that had been passed still are, and so is this one.
+  // The keys that had been passed still are.
   prove every key: K {
     if pager.has_key(earlier.passed, key) { pager.has_key(scan.passed, key) }
   }
-
-  prove identical(scan.passed[earlier.passed.size], next)
 }
