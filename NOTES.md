@@ -14,7 +14,7 @@ What these say about missing no items assumes that the source answers correctly,
 6. A cursor that I turn into text comes back as the same cursor.
 7. Unless I made the promise, no page says that it reached the source's end in the walk's direction until an answer has come back empty.
 
-With several sources, rules 4 to 7 hold of them all together, and so do these:
+With several sources, rules 4 to 6 hold of them all together, and rule 7 of each one. So do these:
 
 8. A walk in one direction never shows a key twice or out of order. It misses no item that stays in one source and keeps its key, if all its copies match.
 9. If the sources don't change, the joined pages equal merging them, keeping each key's copy from the lowest-numbered source, and then filtering.
