@@ -4,6 +4,9 @@ part of keyset
 
 pub type Count = Size where it >= 1
 
+// A request's limit may be one more than the largest Count.
+type Limit = Int where it >= 1
+
 // A pager holds no position, so one can serve any number of walks.
 pub type Pager<Item: Owned, K: SortKey> {
   // Each scan has a copy of its pager, and these may carry any amount of data, so they're shared.
@@ -12,6 +15,7 @@ pub type Pager<Item: Owned, K: SortKey> {
   batch_size: Count?,
   internal readonly max_fetches: Count?,
   internal readonly fills_answers: Bool,
+  batch_ceiling: Count?,
 }
 
 type Functions<Item: Owned, K: SortKey> { key_of: fn(Item) -> K, filter: (fn(Item) -> Bool)? }
@@ -19,13 +23,17 @@ type Functions<Item: Owned, K: SortKey> { key_of: fn(Item) -> K, filter: (fn(Ite
 // `filter` keeps the items for which it returns true.
 //
 // `batch_size` is how many rows each request asks for, which by default is one more than a page.
-// Set it higher for a selective filter.
+// For a selective filter, set it higher, or give a `batch_ceiling`.
 //
 // `max_fetches` is each page's budget of requests. Without one, a page may scan the whole source.
 //
 // `fills_answers` promises that the source only gives fewer rows than the limit when it has no
 // more, which saves asking it again. If that's false, a walk may end early with no warning. Without
 // the promise, only an empty answer is taken for the source's end.
+//
+// With a `batch_ceiling` above the batch size, only a page's first request to each source asks for
+// the batch size. Each refill asks for twice as many rows as the last, up to the ceiling. The
+// promise of `fills_answers` then has to hold for every limit up to it.
 pub fn Pager.new(
   take key_of: fn(Item) -> K,
   page_size: Count,
@@ -33,15 +41,17 @@ pub fn Pager.new(
   batch_size: Count? = none,
   max_fetches: Count? = none,
   fills_answers: Bool = false,
+  batch_ceiling: Count? = none,
 ) -> Pager<Item, K> {
   claim identical(result.functions.key_of, old key_of)
   claim identical(result.functions.filter, old filter)
   claim result.page_size == page_size
   claim result.batch_size == batch_size and result.max_fetches == max_fetches
   claim result.fills_answers == fills_answers
+  claim result.batch_ceiling == batch_ceiling
 
   functions = Frozen.of(Functions { key_of, filter })
-  Pager { functions, page_size, batch_size, max_fetches, fills_answers }
+  Pager { functions, page_size, batch_size, max_fetches, fills_answers, batch_ceiling }
 }
 
 // Returns the page that lies next to a cursor, calling `fetch` for its rows. To make the requests
@@ -71,7 +81,7 @@ pub fn Pager.page<Item: Owned, K: SortKey, E>(
 
   // Without the promise, it's at the source's end just when an answer came back empty. With it,
   // that takes an answer short of the limit, which is enough if the page still has room.
-  spec fewest = if @fills_answers { @rows_per_fetch() } else { 1 }
+  spec fewest = if @fills_answers { @first_limit() } else { 1 }
   claim if succeeds {
     if result.is_at_end(direction) {
       got_fewer<K, Item>(fewest)
@@ -117,8 +127,13 @@ fn Request.send<K: SortKey, Item: Owned, E>(
 }
 
 // The row beyond a full page shows whether there's another page.
-fn Pager.rows_per_fetch(self) -> Int {
+fn Pager.first_limit(self) -> Limit {
   if @batch_size is some(size) { size } else { @page_size + 1 }
+}
+
+// The limit for a refill, once a request with this limit has been answered.
+fn Pager.limit_after(self, limit: Limit) -> Limit {
+  if @batch_ceiling is some(ceiling) and limit < ceiling { min(2 * limit, ceiling) } else { limit }
 }
 
 internal fn Pager.key_of(self, item: Item) -> K { @functions.key_of(item) }

@@ -21,6 +21,9 @@ pub type Scan<Item: Owned, K: SortKey> {
   // This counts down, so that it can't overflow. It's none if there's no budget.
   internal readonly fetches_left: Size?,
 
+  // How many rows the current request asks for.
+  limit: Limit,
+
   // The cursor that it began from, and the rows that it has dealt with since, matching or not.
   internal readonly origin: ProofOnly<Cursor<K>>,
   internal readonly passed: ProofOnly<List<Item>> = proof_only([]),
@@ -54,6 +57,7 @@ pub fn Pager.scan(self, direction: Direction, cursor: Cursor<K>) -> Scan<Item, K
     near_edge: cursor,
     position: cursor,
     fetches_left: @max_fetches,
+    limit: @first_limit(),
     origin: proof_only(cursor),
   }
 }
@@ -71,11 +75,7 @@ pub inline fn Scan.request(self) -> Request<K>? {
   }
 
   if @progress is not :short or @fetches_left == 0 { return none }
-  Request {
-    direction: @direction,
-    bound: @position.bound(@direction),
-    limit: @pager.rows_per_fetch(),
-  }
+  Request { direction: @direction, bound: @position.bound(@direction), limit: @limit }
 }
 
 // Takes the source's answer to the current request. An answer that's refused changes nothing, so
@@ -101,6 +101,7 @@ pub fn Scan.supply(edit self, take rows: List<Item>) fails BadAnswer {
 
   @has_fetched = true
   if @fetches_left is some(left) { @fetches_left = left - 1 }
+  @limit = @pager.limit_after(@limit)
   is_exhausted = if @pager.fills_answers { rows.size < request.limit } else { rows.is_empty() }
   for at, row in take rows {
     invariant identical(@passed, old @passed + (old rows)[..at])
@@ -187,7 +188,7 @@ pub spec fn Scan.follows(self, earlier: Scan<Item, K>, rows: [Item], count: Int)
     )
     and (@progress is :exhausted)
       == (rows.size == 0
-        or (@pager.fills_answers and count == rows.size and rows.size < @pager.rows_per_fetch()))
+        or (@pager.fills_answers and count == rows.size and rows.size < @pager.first_limit()))
 }
 
 // Returns the page. Calling this while there's still a request, as after a deadline or a failed
