@@ -24,7 +24,7 @@ BudgetTooSmall is Shown {
 // Builds one page from several sources' answers. Like a Scan, it does no fetching of its own.
 //
 // The walk stands still while any source is due, since that source may have the next key. That's
-// why the answers can come in any order, and why every due source is asked from the same place.
+// why the answers can come in any order, and why every due source gets the same request.
 pub type MergedScan<Item: Owned, K: SortKey> {
   // This is handed the merged rows, as if they came from one source. It has the page's budget.
   internal readonly merged: Scan<Item, K>,
@@ -229,6 +229,9 @@ pub fn MergedScan.supply(edit self, source: Size, take rows: List<Item>) fails B
   has_ended = if @merged.pager.fills_answers { rows.size < request.limit } else { rows.is_empty() }
   hold(edit @waiting, request.direction, source, rows, keys, has_ended)
   @answers = proof_only(@answers + [answer])
+
+  // Requests that are still due may have been sent, so their limit mustn't change.
+  if @due.is_empty() { @merged.limit = @merged.pager.limit_after(@merged.limit) }
   @advance()
 }
 
