@@ -4,7 +4,7 @@ import keyset {
   Ascending, Bound, BudgetTooSmall, Cursor, Descending, Direction, Page, Pager, Request, SortKey,
   SourceRequest,
 }
-import ./model { Change, Id, Listing, Rank, Row, apply, names, table_of }
+import ./model { Ceiling, Change, Id, Listing, Rank, Row, apply, later_limit, names, table_of }
 
 type Small = Int where 1 <= it <= 4
 type Budget = Int where 1 <= it <= 9
@@ -17,6 +17,7 @@ data Settings {
   batch_size: Small?,
   max_fetches: Budget?,
   fills_answers: Bool,
+  batch_ceiling: Ceiling?,
   direction: Direction,
 
   // How many rows a source adds to each answer, beyond its limit.
@@ -96,7 +97,8 @@ fn check_scan<K: SortKey + Equal>(
   settings = trial.settings
   pager = pager_for(listing, settings)
   var scan = pager.merged_scan(settings.direction, cursor, tables.size)
-  var heard = List.filled(tables.size, Heard {}), answers = 0
+  first_limit = settings.batch_size else (settings.page_size + 1)
+  var heard = List.filled(tables.size, Heard { next_limit: first_limit }), answers = 0
   loop {
     (page, due) = expected(listing, settings, cursor, heard)
     left = if settings.max_fetches is some(budget) { budget - answers } else { due.size }
@@ -112,6 +114,14 @@ fn check_scan<K: SortKey + Equal>(
     heard[source].rows.extend(rows)
     heard[source].has_ended =
       rows.is_empty() or (settings.fills_answers and rows.size < request.limit)
+
+    // A request that's already due keeps its limit.
+    for other in 0..tables.size {
+      if other == source or not due.any(each => each.source == other) {
+        heard[other].next_limit = later_limit(first_limit, request.limit, settings.batch_ceiling)
+      }
+    }
+
     scan.supply(source, rows)
     answers += 1
   }
@@ -124,8 +134,8 @@ fn check_scan<K: SortKey + Equal>(
   )
 }
 
-// All that one source has told a page.
-data Heard { rows: List<Row> = [], has_ended: Bool = false }
+// All that one source has told a page, and the limit that it would be asked for now.
+data Heard { rows: List<Row> = [], has_ended: Bool = false, next_limit: Int }
 
 // The page that these answers settle, and the requests that are due, whatever the budget.
 fn expected<K: SortKey>(
@@ -158,7 +168,7 @@ fn expected<K: SortKey>(
       request = Request {
         direction: settings.direction,
         bound: bound_from(from, is_forward),
-        limit: settings.batch_size else (settings.page_size + 1),
+        limit: each.next_limit,
       }
 
       due.push(SourceRequest { source, request })
@@ -308,11 +318,13 @@ fn walk<K: SortKey + Equal + Bytes<Anywhere>>(
 }
 
 fn pager_for<K: SortKey>(listing: Listing<K>, settings: Settings) -> Pager<Row, K> {
-  Settings { page_size, batch_size, max_fetches, fills_answers, .. } = settings
+  Settings { page_size, batch_size, max_fetches, fills_answers, batch_ceiling, .. } = settings
   if settings.has_filter {
-    Pager(listing.key_of, page_size, is_wanted, batch_size, max_fetches, fills_answers)
+    Pager(
+      listing.key_of, page_size, is_wanted, batch_size, max_fetches, fills_answers, batch_ceiling,
+    )
   } else {
-    Pager(listing.key_of, page_size, none, batch_size, max_fetches, fills_answers)
+    Pager(listing.key_of, page_size, none, batch_size, max_fetches, fills_answers, batch_ceiling)
   }
 }
 

@@ -37,6 +37,14 @@ fn sign_of(direction: Direction) -> Int {
   if direction is :forward { 1 } else { -1 }
 }
 
+// A ceiling may be below the batch size, or a few doublings above it.
+pub type Ceiling = Int where 1 <= it <= 12
+
+// The limit of a request that isn't a page's first to its source.
+pub fn later_limit(first: Int, answered_last: Int, ceiling: Ceiling?) -> Int {
+  if ceiling is some(most) and most > first { min(2 * answered_last, most) } else { first }
+}
+
 pub fn apply(edit table: List<Row>, change: Change) {
   match change {
     :put(row) => {

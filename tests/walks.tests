@@ -1,7 +1,7 @@
 // Whole walks against a model, for several types of key. Every cursor goes through its token.
 import bytes { Anywhere, Bytes }
 import keyset { Ascending, Bound, Cursor, Descending, Direction, Page, Pager, Request, SortKey }
-import ./model { Change, Id, Listing, Rank, Row, apply, names, table_of }
+import ./model { Ceiling, Change, Id, Listing, Rank, Row, apply, later_limit, names, table_of }
 
 type Small = Int where 1 <= it <= 4
 
@@ -11,6 +11,7 @@ data Settings {
   batch_size: Small?,
   max_fetches: Small?,
   fills_answers: Bool,
+  batch_ceiling: Ceiling?,
   direction: Direction,
 
   // How many rows the source adds to each answer, beyond its limit.
@@ -201,29 +202,36 @@ fn check_select<K: SortKey>(listing: Listing<K>, table: [Row], landmark: Row, li
   }
 }
 
-// Walks from a cursor to the end, and checks each page's size, budget and end on the way. The pages
-// are returned in sort order.
+// Walks from a cursor to the end, and checks each page's limits, size, budget and end on the way.
+// The pages are returned in sort order.
 fn walk<K: SortKey + Bytes<Anywhere>>(
   listing: Listing<K>,
   settings: Settings,
   origin: Cursor<K>,
   fetch: fn(Request<K>) -> List<Row>,
 ) -> List<Page<Row, K>> {
-  Settings { page_size, has_filter, batch_size, max_fetches, fills_answers, direction, .. } =
+  Settings { page_size, batch_size, max_fetches, fills_answers, batch_ceiling, direction, .. } =
     settings
-  pager = if has_filter {
-    Pager(listing.key_of, page_size, is_wanted, batch_size, max_fetches, fills_answers)
+  pager = if settings.has_filter {
+    Pager(
+      listing.key_of, page_size, is_wanted, batch_size, max_fetches, fills_answers, batch_ceiling,
+    )
   } else {
-    Pager(listing.key_of, page_size, none, batch_size, max_fetches, fills_answers)
+    Pager(listing.key_of, page_size, none, batch_size, max_fetches, fills_answers, batch_ceiling)
   }
 
-  limit = batch_size else (page_size + 1)
+  first_limit = batch_size else (page_size + 1)
   var pages = List<Page<Row, K>>(), onward: Cursor<K>? = origin, answers = 0
   while onward is some(cursor) {
     token = cursor.encode("rows")
-    var fetches = 0, latest = List<Row>()
+    var fetches = 0, latest = List<Row>(), limit = first_limit
     page = pager.page(direction, Cursor<K>.decode(token, "rows"), request => {
-      expect request.limit == limit and (fetches == 0 or not is_final(settings, latest, limit))
+      if fetches > 0 {
+        expect not is_final(settings, latest, limit)
+        limit = later_limit(first_limit, limit, batch_ceiling)
+      }
+
+      expect request.limit == limit
       latest = fetch(Request { ..request, limit: answer_size(settings, answers, limit) })
       answers += 1
       fetches += 1
