@@ -103,6 +103,9 @@ pub fn Pager.merged_page<Item: Owned, K: SortKey, E>(
   claim if succeeds and result.is_cut_short { @max_fetches == ask.calls.size }
   claim if @max_fetches is some(budget) and budget < source_count { fails and ask never called }
 
+  // No request is for less than the batch size, or for more unless the ceiling allows it.
+  claim before ask<K, Item>(_, request, _) { @first_limit <= request.limit <= @max_limit }
+
   var scan = @merged_scan(direction, cursor, source_count)
   while scan.merged.request() is some(request) and scan.due.size > 0 {
     invariant identical(scan.merged.pager, self) and scan.merged.direction == direction
@@ -146,6 +149,7 @@ pub fn Pager.merged_scan(
       and result.merged.direction == direction
       and identical(result.merged.origin, cursor)
       and result.merged.fetches_left == @max_fetches
+      and result.merged.limit == @first_limit
       and result.source_count == source_count
       and result.answers.size == 0
       and result.due.size == source_count
@@ -208,6 +212,17 @@ pub fn MergedScan.supply(edit self, source: Size, take rows: List<Item>) fails B
   }
 
   claim if succeeds and old @merged.fetches_left is some(left) { @merged.fetches_left == left - 1 }
+
+  // The limit grows once all the requests that were due together have been answered.
+  claim if succeeds {
+    @merged.limit
+      == if old @due.size == 1 {
+        min(2 * old @merged.limit, @merged.pager.max_limit)
+      } else {
+        old @merged.limit
+      }
+  }
+
   claim if succeeds and (old self).can_move() { @can_move() }
   claim if succeeds and @merged.passed.size == 0 and @merged.progress is not :exhausted {
     old @merged.passed.size == 0 and @due.size == old @due.size - 1
@@ -231,7 +246,10 @@ pub fn MergedScan.supply(edit self, source: Size, take rows: List<Item>) fails B
   @answers = proof_only(@answers + [answer])
 
   // Requests that are still due may have been sent, so their limit mustn't change.
-  if @due.is_empty() { @merged.limit = @merged.pager.limit_after(@merged.limit) }
+  if @due.is_empty() {
+    @merged.limit = min(2 * @merged.limit, @merged.pager.max_limit)
+  }
+
   @advance()
 }
 
@@ -240,6 +258,7 @@ fn MergedScan.advance(edit self) {
   proved require @merged.progress is :short
   claim @is_same_page_as(old self) and identical(@answers, old @answers)
   claim @merged.fetches_left == old @merged.fetches_left
+  claim @merged.limit == old @merged.limit
   claim if old @due.size > 0 {
     identical(self, old self)
   } else {

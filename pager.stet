@@ -5,18 +5,21 @@ part of keyset
 pub type Count = Size where it >= 1
 
 // A request's limit may be one more than the largest Count.
-type Limit = Int where it >= 1
+internal type Limit = Int where 1 <= it <= Size.largest() + 1
 
 // A pager holds no position, so one can serve any number of walks.
 pub type Pager<Item: Owned, K: SortKey> {
   // Each scan has a copy of its pager, and these may carry any amount of data, so they're shared.
   functions: Frozen<Functions<Item, K>>,
   internal readonly page_size: Count,
-  batch_size: Count?,
   internal readonly max_fetches: Count?,
   internal readonly fills_answers: Bool,
-  batch_ceiling: Count?,
+
+  // A page's limits grow from the first of these to the second.
+  internal readonly first_limit: Limit,
+  internal readonly max_limit: Limit,
 }
+  claim @first_limit <= @max_limit
 
 type Functions<Item: Owned, K: SortKey> { key_of: fn(Item) -> K, filter: (fn(Item) -> Bool)? }
 
@@ -46,12 +49,22 @@ pub fn Pager.new(
   claim identical(result.functions.key_of, old key_of)
   claim identical(result.functions.filter, old filter)
   claim result.page_size == page_size
-  claim result.batch_size == batch_size and result.max_fetches == max_fetches
+  claim result.max_fetches == max_fetches
   claim result.fills_answers == fills_answers
-  claim result.batch_ceiling == batch_ceiling
+  claim result.first_limit == (batch_size else (page_size + 1))
+  claim result.max_limit == max(result.first_limit, batch_ceiling else 0)
 
   functions = Frozen.of(Functions { key_of, filter })
-  Pager { functions, page_size, batch_size, max_fetches, fills_answers, batch_ceiling }
+
+  // The row beyond a full page shows whether there's another page.
+  first_limit: Limit = if batch_size is some(size) { size } else { page_size + 1 }
+  max_limit: Limit = if batch_ceiling is some(most) and most > first_limit {
+    most
+  } else {
+    first_limit
+  }
+
+  Pager { functions, page_size, max_fetches, fills_answers, first_limit, max_limit }
 }
 
 // Returns the page that lies next to a cursor, calling `fetch` for its rows. To make the requests
@@ -80,13 +93,13 @@ pub fn Pager.page<Item: Owned, K: SortKey, E>(
   }
 
   // Without the promise, it's at the source's end just when an answer came back empty. With it,
-  // that takes an answer short of the limit, which is enough if the page still has room.
-  spec fewest = if @fills_answers { @first_limit() } else { 1 }
+  // that takes an answer short of its limit, which is enough if the page still has room.
   claim if succeeds {
     if result.is_at_end(direction) {
-      got_fewer<K, Item>(fewest)
+      got_final_answer<K, Item>(@fills_answers)
     } else {
-      not got_fewer<K, Item>(fewest) or (@fills_answers and result.items.size == @page_size)
+      not got_final_answer<K, Item>(@fills_answers)
+        or (@fills_answers and result.items.size == @page_size)
     }
   }
 
@@ -94,15 +107,18 @@ pub fn Pager.page<Item: Owned, K: SortKey, E>(
   claim if @max_fetches is some(budget) { Request.send.calls.size <= budget }
   claim if succeeds and result.is_cut_short { @max_fetches == Request.send.calls.size }
 
+  // No request is for less than the batch size, or for more unless the ceiling allows it.
+  claim before Request<K>.send<Item>(request, _) { @first_limit <= request.limit <= @max_limit }
+
   var scan = @scan(direction, cursor)
   while scan.request() is some(request) {
     invariant identical(scan.pager, self) and scan.direction == direction
     invariant identical(scan.origin, cursor) and were_fetched<K, Item>(scan.items)
     invariant scan.has_fetched or scan.fetches_left == @max_fetches
     invariant if scan.progress is :exhausted {
-      got_fewer<K, Item>(fewest)
+      got_final_answer<K, Item>(@fills_answers)
     } else {
-      not got_fewer<K, Item>(fewest) or (@fills_answers and scan.progress is :full)
+      not got_final_answer<K, Item>(@fills_answers) or (@fills_answers and scan.progress is :full)
     }
 
     invariant if @max_fetches is some(budget) {
@@ -124,16 +140,6 @@ fn Request.send<K: SortKey, Item: Owned, E>(
   fetch: fn(Request<K>) -> List<Item> fails E,
 ) -> List<Item> fails E {
   fetch(self)
-}
-
-// The row beyond a full page shows whether there's another page.
-fn Pager.first_limit(self) -> Limit {
-  if @batch_size is some(size) { size } else { @page_size + 1 }
-}
-
-// The limit for a refill, once a request with this limit has been answered.
-fn Pager.limit_after(self, limit: Limit) -> Limit {
-  if @batch_ceiling is some(ceiling) and limit < ceiling { min(2 * limit, ceiling) } else { limit }
 }
 
 internal fn Pager.key_of(self, item: Item) -> K { @functions.key_of(item) }

@@ -4,7 +4,7 @@
 // whether it passes the filter, which stands for any filter.
 import ./keyset {
   Answer, Ascending, BudgetTooSmall, Count, Cursor, Descending, Direction, Merge, MergedScan, Page,
-  Pager, Passed, Request, Scan, SortKey, SourceRequest, ask, got_fewer, supplied_unasked,
+  Pager, Passed, Request, Scan, SortKey, SourceRequest, ask, got_final_answer, supplied_unasked,
   were_answered,
 }
 
@@ -20,6 +20,7 @@ pub data Settings {
   batch_size: Count?,
   max_fetches: Count?,
   fills_answers: Bool,
+  batch_ceiling: Count?,
 }
 
 pub type Filter = left_out | is_wanted
@@ -43,10 +44,12 @@ fn pager_for(settings: Settings) -> Pager<Row, RowKey> {
   claim is_sample(result, settings.filter)
   claim result.fills_answers == settings.fills_answers
 
-  Settings { page_size, filter, batch_size, max_fetches, fills_answers } = settings
+  Settings { page_size, filter, batch_size, max_fetches, fills_answers, batch_ceiling } = settings
   match filter {
-    :left_out => Pager(key_of, page_size, none, batch_size, max_fetches, fills_answers)
-    :is_wanted => Pager(key_of, page_size, is_wanted, batch_size, max_fetches, fills_answers)
+    :left_out =>
+      Pager(key_of, page_size, none, batch_size, max_fetches, fills_answers, batch_ceiling)
+    :is_wanted =>
+      Pager(key_of, page_size, is_wanted, batch_size, max_fetches, fills_answers, batch_ceiling)
   }
 }
 
@@ -145,8 +148,9 @@ pub fn get_page(
   }
 }
 
-// Gets one page from any answers at all, right or wrong, and counts its fetches. This is apart from
-// `get_page` because another proof can't build on one that counts calls.
+// Gets one page from any answers at all, right or wrong, counts its fetches, and keeps the latest
+// one's limit. This is apart from `get_page` because another proof can't build on one that counts
+// calls.
 pub fn spend_budget(
   settings: Settings,
   way: Way,
@@ -154,11 +158,15 @@ pub fn spend_budget(
   cursor: Cursor<RowKey>,
   answers: [List<Row>],
   edit fetches: Size,
+  edit limit: Int,
 ) -> Page<Row, RowKey> {
   proved require fetches == 0
 
   // The source gets no more fetches than the user's budget.
   claim if settings.max_fetches is some(budget) { fetches <= budget }
+
+  // With no ceiling, the limit is the batch size.
+  claim if fetches > 0 { is_within_bounds(settings, limit) }
 
   // A page is never too long, and it's only short at the source's end, or if it was cut short.
   claim if succeeds { result.items.size <= settings.page_size }
@@ -172,8 +180,7 @@ pub fn spend_budget(
     (onward(result, direction) is none) == ends_short_of(1, answers, fetches)
   }
 
-  // With it, that takes an answer short of the limit, which is enough if the page still has room.
-  spec limit = settings.batch_size else (settings.page_size + 1)
+  // With it, that takes an answer short of its limit, which is enough if the page still has room.
   claim if succeeds and settings.fills_answers {
     if onward(result, direction) is none {
       ends_short_of(limit, answers, fetches)
@@ -187,13 +194,17 @@ pub fn spend_budget(
     settings.max_fetches == fetches or way == :scan(fetches)
   }
 
-  spec fewest = if settings.fills_answers { limit } else { 1 }
   pager = pager_for(settings)
   match way {
     :page => {
-      page = pager.page(direction, cursor, _ => next_answer(answers, edit fetches))
+      page = pager.page(direction, cursor, request => {
+        limit = request.limit
+        next_answer(answers, edit fetches)
+      })
+
       prove fetches == Request.send.calls.size
-      prove got_fewer<RowKey, Row>(fewest) == ends_short_of(fewest, answers, fetches)
+      prove got_final_answer<RowKey, Row>(settings.fills_answers)
+        == has_ended(settings, answers, fetches, limit)
       page
     }
     :scan(most) => {
@@ -201,13 +212,14 @@ pub fn spend_budget(
       for count in 0..most {
         invariant if settings.max_fetches is some(budget) { scan.fetches_left == budget - count }
         invariant if scan.progress is :exhausted {
-          ends_short_of(fewest, answers, fetches)
+          has_ended(settings, answers, fetches, limit)
         } else {
-          not ends_short_of(fewest, answers, fetches)
+          not has_ended(settings, answers, fetches, limit)
             or (settings.fills_answers and scan.progress is :full)
         }
 
-        if scan.request() is none { break }
+        request = scan.request() else break
+        limit = request.limit
         scan.supply(next_answer(answers, edit fetches))
       }
 
@@ -632,6 +644,17 @@ spec fn was_in(states: [List<Row>], row: Row) -> Bool {
 // empty.
 spec fn ends_short_of(count: Int, answers: [List<Row>], fetches: Int) -> Bool {
   fetches > 0 and (fetches > answers.size or answers[fetches - 1].size < count)
+}
+
+// Whether the last of these fetches, which had this limit, was told that the source has no more.
+spec fn has_ended(settings: Settings, answers: [List<Row>], fetches: Int, limit: Int) -> Bool {
+  ends_short_of(if settings.fills_answers { limit } else { 1 }, answers, fetches)
+}
+
+// Whether a limit is neither below the batch size, nor above both that and the ceiling.
+spec fn is_within_bounds(settings: Settings, limit: Int) -> Bool {
+  first = settings.batch_size else (settings.page_size + 1)
+  first <= limit <= max(first, settings.batch_ceiling else first)
 }
 
 // A source that's promised to fill its answers has no caps. Any other source may have any.

@@ -22,7 +22,7 @@ pub type Scan<Item: Owned, K: SortKey> {
   internal readonly fetches_left: Size?,
 
   // How many rows the current request asks for.
-  limit: Limit,
+  internal readonly limit: Limit,
 
   // The cursor that it began from, and the rows that it has dealt with since, matching or not.
   internal readonly origin: ProofOnly<Cursor<K>>,
@@ -44,11 +44,15 @@ pub type Scan<Item: Owned, K: SortKey> {
   // Only a pager with a budget counts its fetches.
   claim (@fetches_left is none) == (@pager.max_fetches is none)
 
+  // With no ceiling, these are all equal.
+  claim @pager.first_limit <= @limit <= @pager.max_limit
+
 // Starts on the page that lies next to a cursor. Answer each `request` with `supply`, and then call
 // `finish`.
 pub fn Pager.scan(self, direction: Direction, cursor: Cursor<K>) -> Scan<Item, K> {
-  // Each page gets the whole budget.
+  // Each page gets the whole budget, and starts at the batch size.
   claim result.fetches_left == @max_fetches
+  claim result.limit == @first_limit
 
   Scan {
     pager: self,
@@ -57,7 +61,7 @@ pub fn Pager.scan(self, direction: Direction, cursor: Cursor<K>) -> Scan<Item, K
     near_edge: cursor,
     position: cursor,
     fetches_left: @max_fetches,
-    limit: @first_limit(),
+    limit: @first_limit,
     origin: proof_only(cursor),
   }
 }
@@ -69,9 +73,9 @@ pub inline fn Scan.request(self) -> Request<K>? {
   claim (result is none)
     == (@items.size == @pager.page_size or @progress is :exhausted or @fetches_left == 0)
 
-  // It asks for the user's batch size, however many rows the source gave last time.
+  // It asks for the user's batch size, or for more if a ceiling allows that.
   claim if result is some(request) {
-    request.limit == (@pager.batch_size else (@pager.page_size + 1))
+    request.limit == @limit and @pager.first_limit <= request.limit <= @pager.max_limit
   }
 
   if @progress is not :short or @fetches_left == 0 { return none }
@@ -101,7 +105,7 @@ pub fn Scan.supply(edit self, take rows: List<Item>) fails BadAnswer {
 
   @has_fetched = true
   if @fetches_left is some(left) { @fetches_left = left - 1 }
-  @limit = @pager.limit_after(@limit)
+  @limit = min(2 * @limit, @pager.max_limit)
   is_exhausted = if @pager.fills_answers { rows.size < request.limit } else { rows.is_empty() }
   for at, row in take rows {
     invariant identical(@passed, old @passed + (old rows)[..at])
@@ -141,6 +145,7 @@ fn Scan.pass(edit self, take row: Item, take key: K) -> Bool {
   claim identical(@pager, old @pager) and @direction == old @direction
   claim identical(@origin, old @origin) and @fetches_left == old @fetches_left
   claim @progress is not :exhausted
+  claim @limit == old @limit
   claim if result {
     identical(@passed, old @passed + [old row])
       and identical(@position, just_past(old key, @direction))
@@ -177,6 +182,7 @@ pub spec fn Scan.follows(self, earlier: Scan<Item, K>, rows: [Item], count: Int)
     and identical(@passed, earlier.passed + rows[..count])
     and (count == rows.size or @progress is :full)
     and (if earlier.fetches_left is some(left) { @fetches_left == left - 1 })
+    and @limit == min(2 * earlier.limit, @pager.max_limit)
     and identical(@items, earlier.items + rows[..count].filter(row => @pager.matches(row)))
     and identical(
       @position,
@@ -188,7 +194,7 @@ pub spec fn Scan.follows(self, earlier: Scan<Item, K>, rows: [Item], count: Int)
     )
     and (@progress is :exhausted)
       == (rows.size == 0
-        or (@pager.fills_answers and count == rows.size and rows.size < @pager.first_limit()))
+        or (@pager.fills_answers and count == rows.size and rows.size < earlier.limit))
 }
 
 // Returns the page. Calling this while there's still a request, as after a deadline or a failed

@@ -14,9 +14,11 @@ spec fn were_fetched<K: SortKey, Item: Owned>(rows: [Item]) -> Bool {
   }
 }
 
-// Whether an answer that `fetch` has given had fewer than this many rows.
-internal spec fn got_fewer<K: SortKey, Item: Owned>(count: Int) -> Bool {
-  any Request<K>.send<Item>(_, _) returned answer { answer.size < count }
+// Whether an answer that `fetch` has given was empty, or with the promise, short of its limit.
+internal spec fn got_final_answer<K: SortKey, Item: Owned>(fills_answers: Bool) -> Bool {
+  any Request<K>.send<Item>(request, _) returned answer {
+    answer.size < if fills_answers { request.limit } else { 1 }
+  }
 }
 
 // Whether this is the page that comes of passing these rows, on a walk from the cursor.
