@@ -389,6 +389,32 @@ pub fn walk_unchanging(
   done
 }
 
+// On an unchanging source, a whole walk shows the same items with a ceiling as without. The two
+// needn't get their pages in the same ways, or have their answers cut alike.
+pub proof fn ceiling_changes_no_walk(
+  settings: Settings,
+  direction: Direction,
+  origin: Cursor<RowKey>,
+  rows: [Row],
+  ways: [Way],
+  caps: [Count],
+  plain_ways: [Way],
+  plain_caps: [Count],
+) {
+  spec no_ceiling = Settings { ..settings, batch_ceiling: none }
+
+  require is_ordered(:forward, rows)
+  require keeps_promise(settings.fills_answers, caps)
+  require keeps_promise(settings.fills_answers, plain_caps)
+
+  claim if walk_unchanging(settings, ways, direction, origin, rows, caps) returns grown
+      and walk_unchanging(no_ceiling, plain_ways, direction, origin, rows, plain_caps) returns plain
+      and grown.onward is none
+      and plain.onward is none {
+    grown.rows == plain.rows
+  }
+}
+
 // On an unchanging source, any page and the walks each way from it add up to everything that
 // matches. It returns none unless both walks reach their ends.
 pub fn turn_around(

@@ -104,7 +104,8 @@ pub fn merged_walk(
     }
   }
 
-  // If no source changes, it has seen just the first copies that match, as far as it went.
+  // If no source changes, it has seen just the first copies that match, as far as it went. So a
+  // whole walk shows the same items with a ceiling as without.
   claim if succeeds and are_unchanging(histories) {
     every row: Row {
       result.rows.has(row)
