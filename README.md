@@ -43,9 +43,10 @@ A key is an `Ascending` or `Descending` value, or a tuple of two to four keys. N
 | `key_of` | A named function that returns an item's key. |
 | `page_size` | The most items on a page. |
 | `filter` | Optional. A named function that returns true for the items to keep. It can carry arguments, as in `mentions(_, word)`. |
-| `batch_size` | Optional. The rows that each request asks for, by default `page_size + 1`. |
+| `batch_size` | Optional. The rows that each request asks for, by default `page_size + 1`. With a ceiling, this is where requests start. |
 | `max_fetches` | Optional. The most requests for one page. Without it, a selective filter may scan the whole source. |
 | `fills_answers` | Optional, and false by default. Your promise that the source only gives fewer rows than the limit when it has no more. See [Short answers](#short-answers). |
+| `batch_ceiling` | Optional. A page's requests double each time it's refilled, up to this many rows. See [Growing requests](#growing-requests). |
 
 Making a pager may copy the arguments that its functions carry, and getting a page never does. So if they're large, make one pager for the whole walk. A pager can't be a `const`, so have a function return it.
 
@@ -90,8 +91,19 @@ By default, nothing else is. A source may give a different number of rows each t
 
 A cursor or a token works with either kind of pager.
 
+## Growing requests
+**Give a `batch_ceiling` if requests are costly and your filter's matches may be rare.** With a filter that keeps one row in 1,000, a page of 20 takes 953 requests, and with `batch_ceiling: 1000` it takes 25. Unlike a large `batch_size`, a ceiling fetches no extra rows for a page that its first answer fills. Choose the most rows that you'd want in one answer.
+
+- A page's first request to a source asks for the batch size. Every page starts there again.
+- Each later request has twice the limit of the one that was answered last, up to the ceiling, however many rows that answer had. For pages of 3 and a ceiling of 100, the limits are 4, 8, 16, 32, 64, 100, 100 and so on. A ceiling that's no higher than the batch size changes nothing.
+- With several sources, the last answer may be any source's. A request's limit is set when it falls due, so requests that are due together have the same one, whichever you answer first.
+- A request spends one of `max_fetches`, whatever its limit, so the same budget can fetch many more rows. A refused answer grows nothing.
+- A cursor or a token works with a ceiling or without.
+
+**With `fills_answers: true`, the promise has to hold for every limit up to the ceiling.** A source that stops at 100 rows keeps it for pages of 20, but not with a ceiling of 1,000. Its 100 rows for a request of 168 pass for its end, and **the rest are lost with no warning.** Keep the ceiling within the source's cap, or don't make the promise.
+
 ## Several sources
-Any pager can page through several sources as one, such as a live table and its archive. They share its key, filter, sizes and promise of `fills_answers`, so only make the promise if they all keep it. You say how many there are for each page, and your closure is given a source's number, from 0, with each request.
+Any pager can page through several sources as one, such as a live table and its archive. They share its key, filter, sizes, ceiling and promise of `fills_answers`, so only make the promise if they all keep it. You say how many there are for each page, and your closure is given a source's number, from 0, with each request.
 
 ```stet
 import local/keyset { Ascending, Cursor, Pager }
@@ -137,12 +149,12 @@ page = scan.finish()
 - **A refused answer** fails with `BadSourceAnswer { source, problem }`, whose `problem` is the `BadAnswer`. In a scan, that request is still due.
 
 It has these limits:
-- Every page asks every source, and keeps one answer from each in memory. Rows that it doesn't get to are fetched again for the next page.
+- Every page asks every source, and keeps one answer from each in memory. With a ceiling, each of those may be that large, and larger answers take longer per row to merge. Rows that it doesn't get to are fetched again for the next page.
 - An item that moves between sources while a page is being fetched may be missed.
 - A poll doesn't find a row that a slow source adds behind the cursor.
 
 ## What's proved
-The laws in proved.stet are about a sample listing, whose key is a descending and an ascending integer. They hold with any filter or none, for any sizes and budget given to `Pager(…)`, with `fills_answers` or without, in either direction and from any cursor. Each page may come from `pager.page`, or from a scan that's finished at any point. With the promise, the source answers as `select` does. Without it, each of those answers may be cut to any number of rows from one up.
+The laws in proved.stet are about a sample listing, whose key is a descending and an ascending integer. They hold with any filter or none, for any sizes, ceiling and budget given to `Pager(…)`, with `fills_answers` or without, in either direction and from any cursor. Each page may come from `pager.page`, or from a scan that's finished at any point. With the promise, the source answers as `select` does. Without it, each of those answers may be cut to any number of rows from one up.
 
 **However the source changes between fetches:**
 - Wherever a walk stops, it has seen no key twice or out of order, and nothing that didn't match, was never there or was behind its first cursor. Going on can't lead to a key that it has seen.
@@ -153,14 +165,17 @@ The laws in proved.stet are about a sample listing, whose key is a descending an
 
 **On a source that doesn't change:**
 - The joined pages are exactly the matches between the first cursor and where the walk stopped. From `:outside` to the last page, that's the whole filtered source.
+- A whole walk shows the same items with a ceiling as without.
 - Any page, and the whole walks each way from `previous()` and `next()`, add up to the filtered source.
 - A walk takes at most one page more than the source has rows, so long as no scan is finished before its first fetch.
 
 **Whatever the source answers:**
 - A page takes no more fetches than `max_fetches`, not counting a scan's refused answers, and has no more than `page_size` items.
 - A page is only short if it's the walk's last or was cut short. It's only cut short once its whole budget is spent, or if you finish its scan early.
-- Without the promise, a page is at the end in the walk's direction just when its latest answer was empty. With it, that takes an answer short of the limit, which is enough if the page still has room.
-- A scan's request asks for `batch_size` rows, or else `page_size + 1`. `supply` refuses just the answers that are out of range, out of order or tied, and a refusal changes nothing.
+- Without the promise, a page is at the end in the walk's direction just when its latest answer was empty. With it, that takes an answer short of its own request's limit, which is enough if the page still has room.
+- No request's limit is below the batch size (`batch_size`, or else `page_size + 1`), or above both that and the ceiling. With no ceiling, it's the batch size.
+- A scan's first request asks for the batch size, and each accepted answer doubles the limit, as far as the ceiling allows.
+- `supply` refuses just the answers that are out of range, out of order or tied, and a refusal changes nothing.
 - Getting a page can't panic, unless `supply` is called while there's no request.
 
 A cursor comes back from its token. That's also proved for one key of three parts and one of four, each with a text part, and so is the way that those two sort.
@@ -168,10 +183,11 @@ A cursor comes back from its token. That's also proved for one key of three part
 **With several sources,** the laws in proved_merges.stet hold for the same listing and pagers, and any number of sources. Each page may come from `merged_page`, or from a scan that's answered in any order and finished at any point. Each source answers as above, and may change between any two fetches.
 - Wherever a walk stops, it has seen no key twice or out of order, and nothing that didn't match, was never there or was behind its first cursor. It has seen no copy of a key that a lower source had throughout.
 - Each item ahead of the first cursor that stayed in one source and kept its key has been seen, or is ahead of the cursor that the walk would go on from, if its copies in that source and the lower ones all matched.
-- If no source changes, the joined pages are exactly the first copies that match, in order, between the first cursor and where the walk stopped.
+- If no source changes, the joined pages are exactly the first copies that match, in order, between the first cursor and where the walk stopped. So a whole walk shows the same items with a ceiling as without.
 - A page moves past a row or reaches the end, unless its scan is finished with fewer answers than there are sources. Its way back leads to every key behind its cursor, and neither edge leads to its own items.
 - No correct answer is refused.
 - Whatever the sources answer, a page takes no more fetches than `max_fetches`, not counting a scan's refused answers, and has no more than `page_size` items. It's only short if it's the walk's last or was cut short, and only cut short once its budget is spent or you finish its scan early. A budget is refused just when it's smaller than the number of sources, and before any fetch.
+- Every request's limit has the same bounds as with one source. A scan's first requests ask for the batch size, and the limit doubles, as far as the ceiling allows, just when all the sources that were due have answered.
 - `supply` refuses just the answers that are out of range, out of order or tied. A refusal names its source, and changes nothing.
 - No call of a scan can panic, unless `supply` is called for a source that has no request.
 
@@ -180,6 +196,7 @@ A cursor comes back from its token. That's also proved for one key of three part
 - Walks whose answers have more rows than the limit.
 - That with the promise, a full page is known to be at the end if its latest answer was short and all of its matches fit.
 - That a call of `pager.page` returns. The same loop, written out with a scan, is proved to end on a source that doesn't change. With no budget, a source that keeps growing can keep it going. That loop and `merged_page`'s are the two that `stet add` mentions.
+- That the limits of `pager.page` and `merged_page` double just as their scans' do. For those two calls, only the bounds are proved.
 - That `pager.page` passes on a `BadAnswer`, or your own failure.
 - With several sources, these are compared with a model, for an integer key and for one with a `SortKey` of the user's own:
   - Which requests are due and in what order, and so that a page never fetches a row twice from a source.
