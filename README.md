@@ -173,7 +173,7 @@ The laws in proved.stet are about a sample listing, whose key is a descending an
 - A page takes no more fetches than `max_fetches`, not counting a scan's refused answers, and has no more than `page_size` items.
 - A page is only short if it's the walk's last or was cut short. It's only cut short once its whole budget is spent, or if you finish its scan early.
 - Without the promise, a page is at the end in the walk's direction just when its latest answer was empty. With it, that takes an answer short of its own request's limit, which is enough if the page still has room.
-- No request's limit is below the batch size (`batch_size`, or else `page_size + 1`), or above both that and the ceiling. With no ceiling, it's the batch size.
+- No request's limit is below the batch size (`batch_size`, or else `page_size + 1`), or above both that and the ceiling. With no ceiling, it's the batch size, and your own proofs can rely on that, as test/no_ceiling.stet's do.
 - A scan's first request asks for the batch size, and each accepted answer doubles the limit, as far as the ceiling allows.
 - `supply` refuses just the answers that are out of range, out of order or tied, and a refusal changes nothing.
 - Getting a page can't panic, unless `supply` is called while there's no request.
