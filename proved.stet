@@ -211,6 +211,8 @@ pub fn spend_budget(
       var scan = pager.scan(direction, cursor)
       for count in 0..most {
         invariant if settings.max_fetches is some(budget) { scan.fetches_left == budget - count }
+
+        // Only a final answer ends the scan, and one always does unless it overfills the page.
         invariant if scan.progress is :exhausted {
           has_ended(settings, answers, fetches, limit)
         } else {
