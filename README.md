@@ -154,16 +154,18 @@ It has these limits:
 - A poll doesn't find a row that a slow source adds behind the cursor.
 
 ## What's proved
-The laws in proved.stet are about a sample listing, whose key is a descending and an ascending integer. They hold with any filter or none, for any sizes, ceiling and budget given to `Pager(…)`, with `fills_answers` or without, in either direction and from any cursor. Each page may come from `pager.page`, or from a scan that's finished at any point. With the promise, the source answers as `select` does. Without it, each of those answers may be cut to any number of rows from one up.
+The laws in proved.stet are about a sample listing, whose key is a descending and an ascending integer. They hold with any filter or none, for any sizes, ceiling and budget given to `Pager(…)`, with `fills_answers` or without, in either direction and from any cursor. Each page may come from `pager.page`, or from a scan that's finished at any point.
 
-**However the source changes between fetches:**
+A *correct* source has no two rows with one key, and answers as `request.select` does. Unless you promised `fills_answers`, it may also cut any answer short, to one row or more.
+
+**However a correct source changes between fetches:**
 - Wherever a walk stops, it has seen no key twice or out of order, and nothing that didn't match, was never there or was behind its first cursor. Going on can't lead to a key that it has seen.
-- Each matching item ahead of the first cursor that stayed present and kept its key has been seen, or is ahead of the cursor that the walk would go on from. So by the last page, it has been seen.
+- A walk skips no item ahead of its first cursor that stays present, keeps its key and keeps matching. Such an item has been seen or is still to come, so by the last page it has been seen.
 - A page's way back leads to every key behind its cursor, and neither edge leads to the page's own items. There's a way back unless the cursor was `:outside`.
-- A page's `end` leads to any key that's after its cursor and all the rows that the source has had, and its `start` to any that's before them.
+- A poll from a page's `end` reaches any key that's beyond both the page's cursor and every row that the source has had. So does a poll backward from its `start`.
 - No answer is refused.
 
-**On a source that doesn't change:**
+**On a correct source that doesn't change:**
 - The joined pages are exactly the matches between the first cursor and where the walk stopped. From `:outside` to the last page, that's the whole filtered source.
 - A whole walk shows the same items with a ceiling as without.
 - Any page, and the whole walks each way from `previous()` and `next()`, add up to the filtered source.
@@ -172,32 +174,32 @@ The laws in proved.stet are about a sample listing, whose key is a descending an
 **Whatever the source answers:**
 - A page takes no more fetches than `max_fetches`, not counting a scan's refused answers, and has no more than `page_size` items.
 - A page is only short if it's the walk's last or was cut short. It's only cut short once its whole budget is spent, or if you finish its scan early.
-- Without the promise, a page is at the end in the walk's direction just when its latest answer was empty. With it, that takes an answer short of its own request's limit, which is enough if the page still has room.
+- Without the promise, a page is the walk's last just when its latest answer was empty. With the promise, it's only the last if that answer had fewer rows than were asked for, and such an answer always ends the walk if the page isn't full.
 - No request's limit is below the batch size (`batch_size`, or else `page_size + 1`), or above both that and the ceiling. With no ceiling, it's the batch size, and your own proofs can rely on that, as test/no_ceiling.stet's do.
 - A scan's first request asks for the batch size, and each accepted answer doubles the limit, as far as the ceiling allows.
 - `supply` refuses just the answers that are out of range, out of order or tied, and a refusal changes nothing.
-- Getting a page can't panic, unless `supply` is called while there's no request.
+- Getting a page has only one panic, the one for calling `supply` while there's no request. That nothing else sets it off is only tested, with one source or several. Your own key, filter and fetch functions aren't covered.
 
-A cursor comes back from its token. That's also proved for one key of three parts and one of four, each with a text part, and so is the way that those two sort.
+**Tokens:** a cursor comes back from its token. That's proved for the sample key, and for one key of three parts and one of four that each have a text. Those two are also proved to sort by the first part that differs.
 
-**With several sources,** the laws in proved_merges.stet hold for the same listing and pagers, and any number of sources. Each page may come from `merged_page`, or from a scan that's answered in any order and finished at any point. Each source answers as above, and may change between any two fetches.
-- Wherever a walk stops, it has seen no key twice or out of order, and nothing that didn't match, was never there or was behind its first cursor. It has seen no copy of a key that a lower source had throughout.
-- Each item ahead of the first cursor that stayed in one source and kept its key has been seen, or is ahead of the cursor that the walk would go on from, if its copies in that source and the lower ones all matched.
-- If no source changes, the joined pages are exactly the first copies that match, in order, between the first cursor and where the walk stopped. So a whole walk shows the same items with a ceiling as without.
+**With several sources,** the laws in proved_merges.stet hold for the same listing and pagers, and any number of sources. Each page may come from `merged_page`, or from a scan that's answered in any order and finished at any point. Unless a line says otherwise, each source is correct, and may change between any two fetches.
+- Wherever a walk stops, it has seen no key twice or out of order, and nothing that didn't match, was never there or was behind its first cursor. If a source has a key for the whole walk, no copy from a higher-numbered source is shown.
+- A walk skips no item ahead of its first cursor that stays in one source, keeps its key and keeps matching, so long as any copies in lower-numbered sources match too.
+- If no source changes, the joined pages are exactly the matches between the first cursor and where the walk stopped, in order, taking each key's copy from the lowest-numbered source. So a whole walk shows the same items with a ceiling as without.
 - A page moves past a row or reaches the end, unless its scan is finished with fewer answers than there are sources. Its way back leads to every key behind its cursor, and neither edge leads to its own items.
 - No correct answer is refused.
 - Whatever the sources answer, a page takes no more fetches than `max_fetches`, not counting a scan's refused answers, and has no more than `page_size` items. It's only short if it's the walk's last or was cut short, and only cut short once its budget is spent or you finish its scan early. A budget is refused just when it's smaller than the number of sources, and before any fetch.
 - Every request's limit has the same bounds as with one source. A scan's first requests ask for the batch size, and the limit doubles, as far as the ceiling allows, just when all the sources that were due have answered.
 - `supply` refuses just the answers that are out of range, out of order or tied. A refusal names its source, and changes nothing.
-- No call of a scan can panic, unless `supply` is called for a source that has no request.
+- A scan's calls have only one panic, the one for supplying a source that has no request.
 
 **Only tested:**
 - Whole walks by other types of key. They're compared with a model, through tokens, for keys of three and four parts with texts, Bools and times, and for a nested key with a `SortKey` of the user's own.
 - Walks whose answers have more rows than the limit.
 - That with the promise, a full page is known to be at the end if its latest answer was short and all of its matches fit.
-- That a call of `pager.page` returns. The same loop, written out with a scan, is proved to end on a source that doesn't change. With no budget, a source that keeps growing can keep it going. That loop and `merged_page`'s are the two that `stet add` mentions.
+- That a call of `pager.page` returns. The same loop, written out with a scan, is proved to end on a source that doesn't change. With no budget, a source that keeps growing can keep it going. The two loops that `stet add` says may not end are those of `pager.page` and `merged_page`.
 - That the limits of `pager.page` and `merged_page` double just as their scans' do. For those two calls, only the bounds are proved.
-- That `pager.page` passes on a `BadAnswer`, or your own failure.
+- That `pager.page` passes on a `BadAnswer` or your own failure, and which problem and row a `BadAnswer` names.
 - With several sources, these are compared with a model, for an integer key and for one with a `SortKey` of the user's own:
   - Which requests are due and in what order, and so that a page never fetches a row twice from a source.
   - That a scan gives the same page as `merged_page` in any order of answering, and has all that its answers settle when it's finished early.
