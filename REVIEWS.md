@@ -36,3 +36,37 @@ These can hold up or stop the caller:
 One isn't named there, and I don't count it as a bug, since it takes so many sources:
 
 13. **A merged scan's time grows with the square of its sources, if they answer out of order.** Answered highest first, a page takes 0.1 s for 10,000 sources and 25 s for 200,000, against 0.02 s for 200,000 answered lowest first. Calling `requests()` after every answer costs about as much.
+
+## 2027-01-06, a second review, of fa87c1a
+**One bug, in the SQL that README.md gives.** I found none in the package's code.
+
+### The bug
+**With README.md's SQL, a walk on Postgres takes minutes where seconds would do.**
+
+- **Input.** Postgres 15, with the table below. Walk it forward from `:outside`, by README.md's key, with pages of 20, `fills_answers` and no filter. Answer each request as "Answering a request" says: `WHERE cents < $1 OR (cents = $1 AND id > $2) ORDER BY cents DESC, id ASC`, with the request's limit.
+  ```sql
+  create table orders as
+    select i::bigint id, i::bigint * 7919 % 100000 cents from generate_series(1, 200000) i;
+  alter table orders add primary key (id);
+  create index on orders (cents desc, id asc);
+  vacuum analyze orders;
+  ```
+- **The right answer** is the 10,000 pages in seconds. The index matches the key, so a late page should cost what an early one does, which is a main reason to page by key. The same walk took 7 s with `cents <= $1 AND (cents < $1 OR id > $2)`, which picks the same rows.
+- **What happened.** It showed all 200,000 rows, but took 385 s. A request gets slower the further on its cursor is, as with `OFFSET`. In a million rows, one request for 21 took 1 ms near the start, 1.1 s halfway and 2.5 s at nine tenths. Halfway, `EXPLAIN ANALYZE` shows 499,990 rows read and thrown away. The backward `WHERE` also took 1.1 s there. SQLite took under 1 ms at any depth, unless very many rows had the same `cents`.
+
+### What else I tried
+All of it ran in separate programs that added the package, and gave the right answers.
+- 6,000 walks of one to three sources in SQLite, through tokens, in both directions. The key had README.md's two parts for an optional column, and texts with NULs and emoji. In about half of them, a row was inserted or deleted before every request, often the cursor's own.
+- 8 million altered tokens with valid checksums, and one nested 10 million deep. None panicked, and each that was accepted came back from its own token. Empty and zero parts are still refused when they're turned around.
+- Items that can't be copied, items of 100 KB, 64 walks that share a pager across cores, and a merged scan whose requests are sent by tasks.
+- JavaScript and Wasm releases, which gave the same pages and tokens as `stet eval`.
+- Memory, which stayed at 13 MB while two pages scanned 100 million rows.
+
+### For the owner to decide
+README.md or NOTES.md names these gaps too, and the first review didn't list them. I saw each one.
+
+14. **A log line that's read while it's half written is never shown.** The filter keeps lines with "ERROR", and the last line is "job 2: ER" when its page is fetched. Once it's "job 2: ERROR", a poll from that page's `end` finds only later lines, with no warning. SPEC.md names a log viewer as a user.
+15. **A float key with a NaN can lose rows with no warning.** README.md suggests a `SortKey` of your own for floats, and doesn't mention NaN. Take one that uses `<`, followed by the id. Ids 3, 4 and 5 have scores of 1, 2 and 3, and ids 1 and 2 have NaN and come last. With pages and batches of 3, and `request.select`, the walk ends after 3, 4, 5. With batches of 4, the first answer is refused.
+16. **A source's own collation can stop a walk partway.** A source that ignores case has Ann, Bob, Cy, Di, ed and Flo, and the key is `Ascending<Text>`. The first page of 3 is right, and the second is refused as out of order. So the mistake only shows once the data has such a name.
+17. **With many sources, a ceiling can fetch far more rows and save no requests.** A million rows are dealt in turn to 100 sources, pages are of 20, the promise is made, and the filter keeps one row in 200. The walk takes 50,000 requests either way, but fetches 23.4 million rows with a ceiling of 1,000, and 1.05 million without.
+18. **Two listings whose names have the same checksum accept each other's tokens,** as "plumless" and "buckeroo" do. That's very unlikely by accident.
