@@ -1,7 +1,7 @@
 # Notes
 
 ## Open questions about the spec
-- With a ceiling, should requests that are due together have the same limit? Several sources fall due together when their answers end at the same key. If each answer doubled the limit of the requests that are still unanswered, a scan's page would depend on the order of its answers, against rule 12, and with the promise, a full answer to a request that I'd already sent would pass for its source's end, against rule 8. So a request's limit is set when it falls due, in `merged_page` too: two copies of one source are asked for 4 and 4, then 8 and 8, then 16 and 16.
+None.
 
 ## Rules that must always hold
 What these say about missing no items assumes that the source answers correctly, however few rows each answer has, and that it keeps the promise of `fills_answers` if I made it, for every limit up to my ceiling.
@@ -34,7 +34,7 @@ All of those hold with a ceiling (`batch_ceiling`) or without. So do these, with
 - A scan's request spends one of the budget, whatever its limit, when its answer is accepted, so a caller that keeps retrying after refusals is never stopped. `pager.page` and `pager.merged_page` fail at the first refusal.
 - Both edges of an empty source's page are `:outside`, so polling in either direction finds whatever is added.
 - A scan that's finished before it has moved past a row has its cursor as both edges. If that's `:outside`, `previous()` or `next()` offers only the way on.
-- A page's first request to each source asks for the batch size. With a ceiling above that, each later one asks for twice the limit of the last request, to any source, that was answered before it fell due, but for no more than the ceiling. The size of that answer makes no difference, and a refused answer grows nothing.
+- A page's first request to each source asks for the batch size. With a ceiling above that, each later one asks for twice the limit of the last request, to any source, that was answered before it fell due, but for no more than the ceiling. So requests that fall due together have the same limit, in `merged_page` too. The size of an answer makes no difference, and a refused answer grows nothing.
 - With the promise, a source has ended when it gives fewer rows than that request asked for.
 - An answer may have more rows than the request's limit.
 - Supplying rows to a scan that has no request, or for a source that has none, is the caller's bug, and panics. A source that the budget has left out has none.
