@@ -71,16 +71,27 @@ A cursor is a gap in the order, and leads either way: `:before(key)`, `:after(ke
 `cursor.encode(listing)` returns a URL-safe token. `Cursor<K>.decode(token, listing)` fails with `BadToken` if it's damaged, was made for another listing, or has `Ascending` in place of `Descending` or the reverse. It can't tell apart types that are written alike, such as `Decimal(2)` and `Decimal(3)`, or two `SortKey`s of your own with the same fields. So **rename the listing whenever its key changes.** A token is neither signed nor secret, and it may hold the key of a row that the filter rejected. So enforce access in the source, and not in the filter.
 
 ## Answering a request
-A request has a `direction`, a `bound` (`:unbounded`, `:including(key)` or `:excluding(key)`) and a `limit`. Return the first `limit` rows from the bound, in the order that the walk comes to them, so a backward answer is in reverse sort order. You may stop sooner, so long as you leave none out on the way and give at least one if there is any. `request.select` gives a full answer from a sorted list. In SQL, for the key above:
+A request has a `direction`, a `bound` (`:unbounded`, `:including(key)` or `:excluding(key)`) and a `limit`. Return the first `limit` rows from the bound, in the order that the walk comes to them, so a backward answer is in reverse sort order. You may stop sooner, so long as you leave none out on the way and give at least one if there is any. `request.select` gives a full answer from a sorted list.
+
+Each answer is checked at run time, and fails with `BadAnswer` if its rows are out of range, out of order or tied. That can't catch a row that the source left out, or a tie that falls between two answers. In both cases the walk misses a row, with no warning.
+
+## In SQL
+For the key above, create this index:
+
+```sql
+CREATE INDEX orders_by_key ON orders (cents DESC, id ASC);
+```
+
+Answer with `SELECT * FROM orders WHERE … ORDER BY … LIMIT …`, where `$1` and `$2` are the bound's cents and id, and the limit is the request's.
 
 | Request | `WHERE` | `ORDER BY` |
 |-|-|-|
+| forward, unbounded | `true` | `cents DESC, id ASC` |
 | forward, excluding | `cents < $1 OR (cents = $1 AND id > $2)` | `cents DESC, id ASC` |
+| forward, including | `cents < $1 OR (cents = $1 AND id >= $2)` | `cents DESC, id ASC` |
+| backward, unbounded | `true` | `cents ASC, id DESC` |
 | backward, excluding | `cents > $1 OR (cents = $1 AND id < $2)` | `cents ASC, id DESC` |
-
-For `:including`, compare the id with `>=` or `<=`. For `:unbounded`, leave out the `WHERE`.
-
-Each answer is checked at run time, and fails with `BadAnswer` if its rows are out of range, out of order or tied. That can't catch a row that the source left out, or a tie that falls between two answers. In both cases the walk misses a row, with no warning.
+| backward, including | `cents > $1 OR (cents = $1 AND id <= $2)` | `cents ASC, id DESC` |
 
 ## Short answers
 **An empty answer is always taken for the end.** So if your source can come back with nothing while it still has rows, as after a timeout, ask it again yourself or fail.

@@ -1,0 +1,136 @@
+#!/usr/bin/env python3
+"""Runs README.md's SQL and index on SQLite and Postgres, and checks each request's rows and cost."""
+import json
+import os
+import re
+import shutil
+import sqlite3
+import subprocess
+import tempfile
+from collections import namedtuple
+from pathlib import Path
+
+README = (Path(__file__).resolve().parents[1] / "README.md").read_text()
+SQL_BLOCKS = re.findall(r"^```sql\n(.*?)^```", README, re.M | re.S)
+ORDER_COUNT = 200_000
+LIMIT = 21
+
+# `key` has the bound's cents and id, or nothing if the request is unbounded.
+Request = namedtuple("Request", "direction bound key")
+
+
+def table_query(request):
+    """Returns the statement that README.md's table gives for a request."""
+    row = rf"^\| {request.direction}, {request.bound} \| `(.*)` \| `(.*)` \|$"
+    where, order = re.search(row, README, re.M).groups()
+    return f"SELECT * FROM orders WHERE {where} ORDER BY {order} LIMIT ${len(request.key) + 1}"
+
+
+def setup(cents, index):
+    return f"""
+        DROP TABLE IF EXISTS orders;
+        CREATE TABLE orders (id bigint PRIMARY KEY, cents bigint NOT NULL, is_paid boolean);
+        WITH RECURSIVE ids (id) AS (
+          SELECT CAST(1 AS bigint) UNION ALL SELECT id + 1 FROM ids WHERE id < {ORDER_COUNT}
+        ) INSERT INTO orders SELECT id, {cents}, true FROM ids;
+        {index}
+        ANALYZE orders;
+    """
+
+
+def ask_sqlite(setup_sql, query, requests):
+    """Yields each request's ids."""
+    database = sqlite3.connect(":memory:")
+    database.executescript(setup_sql)
+    for request in requests:
+        arguments = {str(n): value for n, value in enumerate([*request.key, LIMIT], 1)}
+        yield [row[0] for row in database.execute(query(request), arguments)]
+
+
+def ask_postgres(setup_sql, query, requests):
+    """Yields each request's ids, and the most rows that a fresh plan or a cached one reads."""
+    script = setup_sql
+    for request in requests:
+        execute = f"EXECUTE request({', '.join(map(str, [*request.key, LIMIT]))});"
+        script += f"SELECT 'request:'; DEALLOCATE ALL; PREPARE request AS {query(request)};"
+        script += execute
+        for mode in "force_custom_plan", "force_generic_plan":
+            script += f"SELECT 'plan:'; SET plan_cache_mode = {mode};"
+            script += f"EXPLAIN (ANALYZE, TIMING OFF, FORMAT JSON) {execute}\n"
+
+    psql = ["psql", "-XqAt", "-v", "ON_ERROR_STOP=1", os.environ["DATABASE_URL"]]
+    for answer in subprocess.check_output(psql, input=script, text=True).split("request:\n")[1:]:
+        rows, *plans = answer.split("plan:\n")
+        ids = [int(row.split("|")[0]) for row in rows.splitlines()]
+        yield ids, max(rows_read(json.loads(plan)[0]["Plan"]) for plan in plans)
+
+
+def rows_read(plan):
+    counts = "Actual Rows", "Rows Removed by Filter", "Rows Removed by Index Recheck"
+    if "Relation Name" in plan:
+        return plan["Actual Loops"] * sum(plan.get(count, 0) for count in counts)
+    return sum(rows_read(child) for child in plan.get("Plans", []))
+
+
+def known_cases():
+    """Yields how a table's cents are worked out, and the ids that some requests should get."""
+    ids = sorted(range(1, ORDER_COUNT + 1), key=lambda id: (-(id * 7919 % 100_000), id))
+
+    def run(first, last):
+        start, end = ids.index(first), ids.index(last)
+        return ids[start : end + 1] if start < end else ids[end : start + 1][::-1]
+
+    yield "id * 7919 % 100000", {
+        Request("forward", "excluding", (50_000, 150_000)): run(32_321, 55_531),
+        Request("forward", "including", (50_000, 150_000)): run(150_000, 173_210),
+        Request("backward", "excluding", (49_999, 32_321)): run(150_000, 126_790),
+        Request("backward", "including", (49_999, 32_321)): run(32_321, 9_111),
+    }
+    yield "id * 7919 % 5", {
+        Request("forward", "excluding", (2, 99_998)): [*range(100_003, 100_104, 5)],
+        Request("backward", "excluding", (2, 100_003)): [*range(99_998, 99_897, -5)],
+        Request("forward", "excluding", (2, 199_993)): [199_998, *range(4, 100, 5)],
+    }
+
+
+def check_sqlite(cents, cases):
+    answers = ask_sqlite(setup(cents, SQL_BLOCKS[0]), table_query, cases)
+    for request, ids in zip(cases, answers, strict=True):
+        if ids != cases[request]:
+            yield f"SQLite, {cents}: {request} gave {ids}"
+
+
+def check_postgres(cents, cases):
+    answers = ask_postgres(setup(cents, SQL_BLOCKS[0]), table_query, cases)
+    for request, (ids, read) in zip(cases, answers, strict=True):
+        if ids != cases[request]:
+            yield f"Postgres, {cents}: {request} gave {ids}"
+        if not len(ids) <= read < 100:
+            yield f"Postgres, {cents}: {request} read {read} rows"
+
+
+def expect_no_faults(check):
+    faults = [fault for cents, cases in known_cases() for fault in check(cents, cases)]
+    if faults:
+        raise SystemExit("\n".join([*faults[:10], f"{len(faults)} faults in all"]))
+
+
+def rerun_with_postgres():
+    """The package has no database, so this runs as the script of a new program that has one."""
+    with tempfile.TemporaryDirectory() as program:
+        for command in "stet new . tool empty", "stet add sql":
+            subprocess.run(command.split(), cwd=program, check=True, capture_output=True)
+        os.mkdir(f"{program}/test")
+        shutil.copy(__file__, f"{program}/test/on_postgres.py")
+        shutil.copy("README.md", program)
+        raise SystemExit(subprocess.call(["stet", "test", "--scripts"], cwd=program))
+
+
+if Path(__file__).name == "on_postgres.py":
+    expect_no_faults(check_postgres)
+else:
+    expect_no_faults(check_sqlite)
+    if shutil.which("postgres") and shutil.which("psql"):
+        rerun_with_postgres()
+    else:
+        Path(os.environ["SKIP_FILE"]).write_text("SQLite passed, but Postgres isn't on the PATH")
