@@ -2,11 +2,13 @@
 """Runs README.md's SQL and index on SQLite and Postgres, and checks each request's rows and cost."""
 import json
 import os
+import random
 import re
 import shutil
 import sqlite3
 import subprocess
 import tempfile
+from bisect import bisect_left, bisect_right
 from collections import namedtuple
 from pathlib import Path
 
@@ -93,6 +95,60 @@ def known_cases():
     }
 
 
+# Ways to price the orders. A plan may suit one and not another, so some of these mislead the planner.
+PRICINGS = [
+    "id * 7919 % 100000",  # Hardly any ties.
+    "id * 7919 % 5",  # Long ties, spread through the ids.
+    "7",  # Nothing but ties.
+    "id / 2000 * 7919 % 101 - 50",  # Ties in runs of ids, with some refunds.
+    "CASE WHEN id > 198000 THEN 500 ELSE id * 7919 % 100000 END",  # A sale among the newest.
+    "CASE WHEN id % 20011 = 0 THEN id - 100000 ELSE id * 7919 % 3 END",  # A few beyond long ties.
+]
+
+
+def place(key):
+    cents, id = key
+    return -cents, id
+
+
+def right_ids(keys, request):
+    """Answers a request from a list of keys that's in the listing's order."""
+    is_forward = request.direction == "forward"
+    if request.bound == "unbounded":
+        gap = 0 if is_forward else len(keys)
+    elif is_forward == (request.bound == "including"):
+        gap = bisect_left(keys, place(request.key), key=place)
+    else:
+        gap = bisect_right(keys, place(request.key), key=place)
+    ahead = keys[gap : gap + LIMIT] if is_forward else keys[max(gap - LIMIT, 0) : gap][::-1]
+    return [id for _, id in ahead]
+
+
+def drawn_cases():
+    """Like known_cases, with every kind of request from all over each table."""
+    rng = random.Random(1)
+    for cents in PRICINGS:
+        database = sqlite3.connect(":memory:")
+        database.executescript(setup(cents, index=""))
+        by_id = database.execute("SELECT cents, id FROM orders ORDER BY id").fetchall()
+        keys = sorted(by_id, key=place)
+
+        bounds = rng.sample(keys, 8)
+        for depth in 0, 15, 150, 1500:
+            bounds += [keys[depth], keys[-1 - depth], by_id[depth], by_id[-1 - depth]]
+
+        # A bound needn't be a row's key.
+        bounds += [(rng.choice(keys)[0], id) for id in (0, ORDER_COUNT // 2, ORDER_COUNT + 1)]
+        bounds += [(-(2**63), 2**63 - 1), (2**63 - 1, -(2**63))]
+
+        requests = []
+        for direction in "forward", "backward":
+            requests.append(Request(direction, "unbounded", ()))
+            for bound in "including", "excluding":
+                requests += [Request(direction, bound, key) for key in bounds]
+        yield cents, {request: right_ids(keys, request) for request in requests}
+
+
 def check_sqlite(cents, cases):
     answers = ask_sqlite(setup(cents, SQL_BLOCKS[0]), table_query, cases)
     for request, ids in zip(cases, answers, strict=True):
@@ -110,7 +166,8 @@ def check_postgres(cents, cases):
 
 
 def expect_no_faults(check):
-    faults = [fault for cents, cases in known_cases() for fault in check(cents, cases)]
+    tables = [*known_cases(), *drawn_cases()]
+    faults = [fault for cents, cases in tables for fault in check(cents, cases)]
     if faults:
         raise SystemExit("\n".join([*faults[:10], f"{len(faults)} faults in all"]))
 
