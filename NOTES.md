@@ -28,6 +28,10 @@ All of those hold with a ceiling (`batch_ceiling`) or without. So do these, with
 14. No request's limit is below the batch size (`batch_size`, or else `page_size + 1`), or above both that and the ceiling. With no ceiling, every request asks for the batch size.
 15. If the sources don't change, a whole walk shows the same items with a ceiling as without.
 
+These hold of what I copy from README.md and the demos:
+
+16. With README.md's SQL and index for my database, a request gives the right rows, and its cost doesn't grow with the rows behind its cursor.
+
 ## Other rules
 - Cursors move past the rows that the filter rejected, so a page's edge may be beyond its last item.
 - If the filter's answer for an item changes during a walk, the one that counts is the one when the walk moves past the item. A match that doesn't fit on a page is fetched and judged again for the next.

@@ -71,27 +71,50 @@ A cursor is a gap in the order, and leads either way: `:before(key)`, `:after(ke
 `cursor.encode(listing)` returns a URL-safe token. `Cursor<K>.decode(token, listing)` fails with `BadToken` if it's damaged, was made for another listing, or has `Ascending` in place of `Descending` or the reverse. It can't tell apart types that are written alike, such as `Decimal(2)` and `Decimal(3)`, or two `SortKey`s of your own with the same fields. So **rename the listing whenever its key changes.** A token is neither signed nor secret, and it may hold the key of a row that the filter rejected. So enforce access in the source, and not in the filter.
 
 ## Answering a request
-A request has a `direction`, a `bound` (`:unbounded`, `:including(key)` or `:excluding(key)`) and a `limit`. Return the first `limit` rows from the bound, in the order that the walk comes to them, so a backward answer is in reverse sort order. You may stop sooner, so long as you leave none out on the way and give at least one if there is any. `request.select` gives a full answer from a sorted list.
+A request has a `direction`, a `bound` (`:unbounded`, `:including(key)` or `:excluding(key)`) and a `limit`. Return the first `limit` rows from the bound, in the order that the walk comes to them, so a backward answer is in reverse sort order. You may stop sooner, so long as you leave none out on the way and give at least one if there is any. `request.select` gives a full answer from a sorted list. For a database, see [In SQL](#in-sql).
 
 Each answer is checked at run time, and fails with `BadAnswer` if its rows are out of range, out of order or tied. That can't catch a row that the source left out, or a tie that falls between two answers. In both cases the walk misses a row, with no warning.
 
 ## In SQL
-For the key above, create this index:
+On Postgres, the key above needs this index, on columns that are `NOT NULL`. One on `(cents DESC, id)` won't do.
+
+```sql
+CREATE INDEX orders_by_key ON orders ((~cents), id);
+```
+
+Answer with `SELECT * FROM orders WHERE … ORDER BY … LIMIT …`, where `$1` and `$2` are the bound's cents and id, and the limit is the request's. A late page then costs what an early one does, however many orders have the same price.
+
+| Request | `WHERE` | `ORDER BY` |
+|-|-|-|
+| forward, unbounded | `true` | `~cents, id` |
+| forward, excluding | `(~cents, id) > ((SELECT ~CAST($1 AS bigint)), $2)` | `~cents, id` |
+| forward, including | `(~cents, id) >= ((SELECT ~CAST($1 AS bigint)), $2)` | `~cents, id` |
+| backward, unbounded | `true` | `~cents DESC, id DESC` |
+| backward, excluding | `(~cents, id) < ((SELECT ~CAST($1 AS bigint)), $2)` | `~cents DESC, id DESC` |
+| backward, including | `(~cents, id) <= ((SELECT ~CAST($1 AS bigint)), $2)` | `~cents DESC, id DESC` |
+
+Comparing the whole key at once lets Postgres start reading at the bound, but all of its parts have to run the same way. So `~cents` turns the descending one around: it's `-cents - 1`, and can't overflow. The inner `SELECT` hides the price from the planner, which might otherwise guess that few rows are left, and read and sort them all.
+
+**For a key of more parts,** list them all, in the key's order, in the index, on both sides of the comparison and in the `ORDER BY`. Turn each descending one around, with `~` for an integer or `-` for a decimal. For example, with an ascending shop first, the index is on `(shop, (~cents), id)`, and forward, excluding is `(shop, ~cents, id) > ($1, (SELECT ~CAST($2 AS bigint)), $3)`. If a descending part is a time, a text or a float, turn the ascending parts around instead, and swap forward with backward.
+
+**On SQLite,** that SQL gives the right rows, but reads the index from its start. For late pages to be cheap there, ask for the bound's ties and the rows beyond them separately:
 
 ```sql
 CREATE INDEX orders_by_key ON orders (cents DESC, id ASC);
 ```
 
-Answer with `SELECT * FROM orders WHERE … ORDER BY … LIMIT …`, where `$1` and `$2` are the bound's cents and id, and the limit is the request's.
+```sql
+SELECT * FROM (
+  SELECT * FROM orders WHERE cents = $1 AND id > $2 ORDER BY cents DESC, id ASC LIMIT $3
+) AS tied
+UNION ALL
+SELECT * FROM (
+  SELECT * FROM orders WHERE cents < $1 ORDER BY cents DESC, id ASC LIMIT $3
+) AS beyond
+ORDER BY cents DESC, id ASC LIMIT $3
+```
 
-| Request | `WHERE` | `ORDER BY` |
-|-|-|-|
-| forward, unbounded | `true` | `cents DESC, id ASC` |
-| forward, excluding | `cents < $1 OR (cents = $1 AND id > $2)` | `cents DESC, id ASC` |
-| forward, including | `cents < $1 OR (cents = $1 AND id >= $2)` | `cents DESC, id ASC` |
-| backward, unbounded | `true` | `cents ASC, id DESC` |
-| backward, excluding | `cents > $1 OR (cents = $1 AND id < $2)` | `cents ASC, id DESC` |
-| backward, including | `cents > $1 OR (cents = $1 AND id <= $2)` | `cents ASC, id DESC` |
+That's forward, excluding. For `:including`, compare the id with `>=`. For `:unbounded`, select from `orders` with just the last line. Backward, swap `<` with `>`, and `ASC` with `DESC`. A key of more parts has a branch for each, in which the earlier parts equal the bound's and that part is beyond it. This also gives the right rows on Postgres, for a key that can't be made to run one way, but there its planner may read many more than the limit.
 
 ## Short answers
 **An empty answer is always taken for the end.** So if your source can come back with nothing while it still has rows, as after a timeout, ask it again yourself or fail.
@@ -220,6 +243,7 @@ A *correct* source has no two rows with one key, and answers as `request.select`
 - Merges of a million rows, from 2 sources and from 200,000 (test/large_merges.stet).
 - That a page allocates no more when the key or the filter carries a lot of data.
 - The token's format, tokens for other types of key, and refusing bad tokens.
+- The SQL above, for the key of two parts, on tables of 200,000 orders (test/readme_sql.py). Both forms give the right rows on SQLite. On Postgres, the first does too, and reads fewer than 100 rows for a limit of 21. On SQLite, the second takes a bounded number of steps. The script needs Python, and skips Postgres if that isn't installed.
 - That another program can add the package and run the examples above (test/readme_example.sh).
 
 **Checked at run time:** the range and order of each answer, and that `supply` is only called while there's a request, for that source if there are several. That's the package's one `panic`. Nothing checks that your source leaves no row out or keeps the promise of `fills_answers`, or that a `SortKey` of your own is a consistent order.

@@ -13,7 +13,7 @@ from collections import namedtuple
 from pathlib import Path
 
 README = (Path(__file__).resolve().parents[1] / "README.md").read_text()
-SQL_BLOCKS = re.findall(r"^```sql\n(.*?)^```", README, re.M | re.S)
+INDEX, UNION_INDEX, UNION = re.findall(r"^```sql\n(.*?)^```", README, re.M | re.S)
 ORDER_COUNT = 200_000
 LIMIT = 21
 
@@ -26,6 +26,19 @@ def table_query(request):
     row = rf"^\| {request.direction}, {request.bound} \| `(.*)` \| `(.*)` \|$"
     where, order = re.search(row, README, re.M).groups()
     return f"SELECT * FROM orders WHERE {where} ORDER BY {order} LIMIT ${len(request.key) + 1}"
+
+
+def union_query(request):
+    """Returns README.md's statement for SQLite, changed for a request as it says to."""
+    query = UNION
+    if request.bound == "including":
+        query = UNION.replace("id > ", "id >= ")
+    if request.bound == "unbounded":
+        query = "SELECT * FROM orders " + UNION.splitlines()[-1].replace("$3", "$1")
+    if request.direction == "backward":
+        opposites = {"<": ">", ">": "<", "ASC": "DESC", "DESC": "ASC"}
+        query = re.sub("|".join(opposites), lambda found: opposites[found[0]], query)
+    return query
 
 
 def setup(cents, index):
@@ -41,12 +54,15 @@ def setup(cents, index):
 
 
 def ask_sqlite(setup_sql, query, requests):
-    """Yields each request's ids."""
+    """Yields each request's ids, and roughly how many steps SQLite takes for it."""
     database = sqlite3.connect(":memory:")
     database.executescript(setup_sql)
     for request in requests:
         arguments = {str(n): value for n, value in enumerate([*request.key, LIMIT], 1)}
-        yield [row[0] for row in database.execute(query(request), arguments)]
+        steps = []
+        database.set_progress_handler(lambda: steps.append(500), 500)
+        ids = [row[0] for row in database.execute(query(request), arguments)]
+        yield ids, sum(steps)
 
 
 def ask_postgres(setup_sql, query, requests):
@@ -150,14 +166,17 @@ def drawn_cases():
 
 
 def check_sqlite(cents, cases):
-    answers = ask_sqlite(setup(cents, SQL_BLOCKS[0]), table_query, cases)
-    for request, ids in zip(cases, answers, strict=True):
-        if ids != cases[request]:
-            yield f"SQLite, {cents}: {request} gave {ids}"
+    for index, query in (INDEX, table_query), (UNION_INDEX, union_query):
+        answers = ask_sqlite(setup(cents, index), query, cases)
+        for request, (ids, steps) in zip(cases, answers, strict=True):
+            if ids != cases[request]:
+                yield f"SQLite's {query.__name__}, {cents}: {request} gave {ids}"
+            if query is union_query and steps > 3000:
+                yield f"SQLite's union_query, {cents}: {request} took {steps} steps"
 
 
 def check_postgres(cents, cases):
-    answers = ask_postgres(setup(cents, SQL_BLOCKS[0]), table_query, cases)
+    answers = ask_postgres(setup(cents, INDEX), table_query, cases)
     for request, (ids, read) in zip(cases, answers, strict=True):
         if ids != cases[request]:
             yield f"Postgres, {cents}: {request} gave {ids}"
