@@ -34,3 +34,51 @@ test "a line that's half written when its page is fetched is shown once it's who
   expect scroll(log, :forward, polled.end).items
     == [Line { offset: 13, text: "job 2: ERROR" }, Line { offset: 26, text: "job 3: ERROR" }]
 }
+
+table Fragment | text: Str {
+  error        | "ERROR"
+  error_line   | "ERROR\n"
+  newline      | "\n"
+  accented     | "é "
+}
+
+type PieceSize = Int where 0 <= it <= 20
+
+test "however a log's text is cut into pieces, a walk and its polls show each error once" (
+  fragments: List<Fragment>,
+  first_size: u8,
+  later_sizes: List<PieceSize>,
+) with Console = FakeStdout.new() {
+  text = fragments.map(fragment => fragment.text).join("")
+  var log = List<Line>(), written = min(Int(first_size), text.size)
+  append(edit log, text.bytes[..written].utf8_lossy())
+
+  bottom = scroll(log, :backward, :outside)
+  var shown = copy bottom.items, above = bottom.previous(), end = bottom.end
+  while above is some(cursor) {
+    page = scroll(log, :backward, cursor)
+    shown = page.items + shown
+    above = page.previous()
+  }
+
+  for size in later_sizes.map(each => Int(each)) + [text.size] {
+    piece = text.bytes[written..].first_items(size)
+    append(edit log, piece.utf8_lossy())
+    written += piece.size
+    loop {
+      page = scroll(log, :forward, end)
+      shown.extend(page.items)
+      end = page.end
+      if page.is_last { break }
+    }
+  }
+
+  var errors = List<Line>(), offset = 0
+  for line in text.split('\n') {
+    is_whole = offset + line.size < text.size
+    if is_whole and line.contains("ERROR") { errors.push(Line { offset, text: line }) }
+    offset += line.size + 1
+  }
+
+  expect shown == errors
+}
