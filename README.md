@@ -68,6 +68,8 @@ A cursor is a gap in the order, and leads either way: `:before(key)`, `:after(ke
 | `end`, `start` | The same cursors, even at an end. Poll from them for items that are added later. If a scan from `:outside` was finished before it had an answer from every source, both lead to the whole source, so get that page again first. |
 | `is_cut_short` | The budget ran out, or the scan was finished early. The page may be empty, so **end a walk when there's no cursor, and not when there are no items.** |
 
+**A poll never judges a passed row again,** even one that the filter rejected. The package can't tell that a row is unfinished, so **a log's source has to hand over only whole lines.** If it hands over "job 2: ER", no poll will show the "job 2: ERROR" that it becomes. Hold back whatever follows the last newline, as `LogReader` does in demo/log_viewer.stet.
+
 `cursor.encode(listing)` returns a URL-safe token. `Cursor<K>.decode(token, listing)` fails with `BadToken` if it's damaged, was made for another listing, or has `Ascending` in place of `Descending` or the reverse. It can't tell apart types that are written alike, such as `Decimal(2)` and `Decimal(3)`, or two `SortKey`s of your own with the same fields. So **rename the listing whenever its key changes.** A token is neither signed nor secret, and it may hold the key of a row that the filter rejected. So enforce access in the source, and not in the filter.
 
 ## Answering a request
@@ -244,6 +246,7 @@ A *correct* source has no two rows with one key, and answers as `request.select`
 - That a page allocates no more when the key or the filter carries a lot of data.
 - The token's format, tokens for other types of key, and refusing bad tokens.
 - The SQL above, for the key of two parts, on tables of 200,000 orders (test/readme_sql.py). Both forms give the right rows on SQLite. On Postgres, the first does too, and reads fewer than 100 rows for a limit of 21. On SQLite, the second takes a bounded number of steps. The script needs Python, and skips Postgres if that isn't installed.
+- That the log viewer's walk and polls show each matching line once, however the log's text is cut into pieces.
 - That another program can add the package and run the examples above (test/readme_example.sh).
 
 **Checked at run time:** the range and order of each answer, and that `supply` is only called while there's a request, for that source if there are several. That's the package's one `panic`. Nothing checks that your source leaves no row out or keeps the promise of `fills_answers`, or that a `SortKey` of your own is a consistent order.

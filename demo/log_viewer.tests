@@ -14,23 +14,25 @@ test "the viewer finds each error once, old or new" {
       ERROR in job 3
     following:
       ERROR in job 501
+    once the next line is whole:
+      ERROR in job 502
 
     """
 }
 
 test "a line that's half written when its page is fetched is shown once it's whole"
     with Console = FakeStdout.new() {
-  var log = List<Line>()
-  append(edit log, "job 1: ERROR\njob 2: ER")
+  var log = LogReader {}
+  log.append("job 1: ERROR\njob 2: ER")
   bottom = scroll(log, :backward, :outside)
   expect bottom.items == [Line { offset: 0, text: "job 1: ERROR" }]
   expect bottom.end == :after(Ascending(0))
 
-  append(edit log, "ROR")
+  log.append("ROR")
   polled = scroll(log, :forward, bottom.end)
   expect polled.items.is_empty()
 
-  append(edit log, "\njob 3: ERROR\n")
+  log.append("\njob 3: ERROR\n")
   expect scroll(log, :forward, polled.end).items
     == [Line { offset: 13, text: "job 2: ERROR" }, Line { offset: 26, text: "job 3: ERROR" }]
 }
@@ -50,8 +52,8 @@ test "however a log's text is cut into pieces, a walk and its polls show each er
   later_sizes: List<PieceSize>,
 ) with Console = FakeStdout.new() {
   text = fragments.map(fragment => fragment.text).join("")
-  var log = List<Line>(), written = min(Int(first_size), text.size)
-  append(edit log, text.bytes[..written].utf8_lossy())
+  var log = LogReader {}, written = min(Int(first_size), text.size)
+  log.append(text.bytes[..written])
 
   bottom = scroll(log, :backward, :outside)
   var shown = copy bottom.items, above = bottom.previous(), end = bottom.end
@@ -63,7 +65,7 @@ test "however a log's text is cut into pieces, a walk and its polls show each er
 
   for size in later_sizes.map(each => Int(each)) + [text.size] {
     piece = text.bytes[written..].first_items(size)
-    append(edit log, piece.utf8_lossy())
+    log.append(piece)
     written += piece.size
     loop {
       page = scroll(log, :forward, end)
