@@ -32,6 +32,7 @@ These hold of what I copy from README.md and the demos:
 
 16. With README.md's SQL and index for my database, a request gives the right rows, and its cost doesn't grow with the rows behind its cursor.
 17. With the demo's way of reading a log, which hands over only whole lines, a walk and its polls show each matching line exactly once.
+18. With README.md's order for floats, a walk and its polls show each matching item exactly once. NaN comes after every number, all NaNs tie, and so do the two zeros.
 
 ## Other rules
 - Cursors move past the rows that the filter rejected, so a page's edge may be beyond its last item.

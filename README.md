@@ -35,7 +35,7 @@ fn main() {
 demo/orders.stet pages a shop's order history, and demo/log_viewer.stet scrolls through a growing log.
 
 ## Keys
-A key is an `Ascending` or `Descending` value, or a tuple of two to four keys. Nest tuples for more. The values can be integers, texts, Decimals, times, UUIDs and so on. For an optional column, use two parts, such as `Ascending(due is none), Ascending(due else 0)`. For floats or a collation, give a type of your own a line for `SortKey`. The key has to order items exactly as the source does, and texts are compared by their bytes.
+A key is an `Ascending` or `Descending` value, or a tuple of two to four keys. Nest tuples for more. The values can be integers, texts, Decimals, times, UUIDs and so on. For an optional column, use two parts, such as `Ascending(due is none), Ascending(due else 0)`. For floats or a collation, write [an order of your own](#an-order-of-your-own). The key has to order items exactly as the source does, and texts are compared by their bytes.
 
 ## Pagers
 | Argument of `Pager(…)` | What it is |
@@ -189,6 +189,51 @@ It has these limits:
 - An item that moves between sources while a page is being fetched may be missed.
 - A poll doesn't find a row that a slow source adds behind the cursor.
 
+## An order of your own
+Any type can be a key, or a part of one, if you give it a line for `SortKey`. Two keys *tie* if neither precedes the other. For all the values that your source can hold, `precedes` has to obey these rules:
+
+- No key precedes itself.
+- If a precedes b, and b precedes c, then a precedes c.
+- If a ties with b, and b ties with c, then a ties with c.
+- It agrees with the source's order, ties included.
+- If you use tokens, a key that comes back from one ties with the key that went in.
+
+Nothing checks those rules. **A bad order can lose rows with no warning.** It can also repeat them, keep a walk from ending, or get a correct answer refused. A plain `<` on floats is one, since NaN then ties with every number, and a walk may end just before the NaNs.
+
+This order for floats is Postgres's: NaN comes after every number, all NaNs tie, and so do the two zeros. `is Bytes` lets it go in a token. For the largest first, swap `@value` and `other.value`.
+
+```stet
+import bytes { Bytes }
+import local/keyset { Ascending, Cursor, Pager, SortKey }
+
+data Score is Bytes { value: F64 }
+
+Score is SortKey {
+  fn precedes(self, other: Self) -> Bool {
+    @value < other.value or (other.value.is_nan() and not @value.is_nan())
+  }
+}
+
+data Player { id: Int, score: F64 }
+type PlayerKey = (Score, Ascending<Int>)
+
+fn by_score(player: Player) -> PlayerKey { (Score { value: player.score }, Ascending(player.id)) }
+
+fn main() {
+  players = [(3, 1.0), (4, 2.0), (5, 3.0), (1, F64.nan()), (2, F64.nan())]
+    .map(((id, score)) => Player { id, score })
+  pager = Pager(by_score, page_size: 2)
+
+  var cursor: Cursor<PlayerKey> = :outside
+  loop {
+    page = pager.page(:forward, cursor, request => request.select(players, by_score))
+    Console.print("{page.items.map(player => player.id)}")  // [3, 4], then [5, 1], and then [2]
+    next = page.next() else break
+    cursor = Cursor<PlayerKey>.decode(next.encode("scores"), "scores")
+  }
+}
+```
+
 ## What's proved
 The laws in proved.stet are about a sample listing, whose key is a descending and an ascending integer. They hold with any filter or none, for any sizes, ceiling and budget given to `Pager(…)`, with `fills_answers` or without, in either direction and from any cursor. Each page may come from `pager.page`, or from a scan that's finished at any point.
 
@@ -247,6 +292,7 @@ A *correct* source has no two rows with one key, and answers as `request.select`
 - The token's format, tokens for other types of key, and refusing bad tokens.
 - The SQL above, for the key of two parts, on tables of 200,000 orders (test/readme_sql.py). Both forms give the right rows on SQLite. On Postgres, the first does too, and reads fewer than 100 rows for a limit of 21. On SQLite, the second takes a bounded number of steps. The script needs Python, and skips Postgres if that isn't installed.
 - That the log viewer's walk and polls show each matching line once, however the log's text is cut into pieces.
+- That the order for floats ranks every kind of float as described, and that walks and polls by it show each item once, through tokens.
 - That another program can add the package and run the examples above (test/readme_example.sh).
 
 **Checked at run time:** the range and order of each answer, and that `supply` is only called while there's a request, for that source if there are several. That's the package's one `panic`. Nothing checks that your source leaves no row out or keeps the promise of `fills_answers`, or that a `SortKey` of your own is a consistent order.

@@ -41,3 +41,13 @@ example 4 | sed 's/^./    &/' > scan
 example 3 | sed -e '/page = pager\.merged_page(/{r scan' -e 'd;}' > src/main.stet
 grep -q 'scan\.finish()' src/main.stet
 expect_output '[1, 2, 3, 5]' '[6, 7, 8]'
+
+example 5 > src/main.stet
+stet prove
+expect_output '[3, 4]' '[5, 1]' '[2]'
+
+# Its order for floats is the one that the package's tests try.
+score_in() { sed -n '/^data Score/,/^}/p' "$1"; }
+score_in src/main.stet > score
+grep -q 'fn precedes' score
+score_in "$package/tests/float_order.tests" | diff score -

@@ -1,11 +1,13 @@
-// Walks by a key that has a float.
+// Walks by README.md's order for floats. test/readme_example.sh checks that this Score is that one.
 import bytes { Bytes }
 import keyset { Ascending, Count, Cursor, Direction, Pager, SortKey }
 
 data Score is Bytes { value: F64 }
 
 Score is SortKey {
-  fn precedes(self, other: Self) -> Bool { @value < other.value }
+  fn precedes(self, other: Self) -> Bool {
+    @value < other.value or (other.value.is_nan() and not @value.is_nan())
+  }
 }
 
 data Player { id: Int, score: F64 }
