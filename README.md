@@ -165,7 +165,7 @@ fn main() {
 }
 ```
 
-To make the requests yourself, use a merged scan. `requests()` has all that are due and still unanswered, so you can send them at once, and supply their answers in any order. If you `finish` early, the page has all that the accepted answers settle.
+To make the requests yourself, use a merged scan. `requests()` has all that are due and still unanswered, so you can send them at once, and supply their answers in any order. No order is slow, but each call of `requests()` takes time in proportion to the number that it lists. If you `finish` early, the page has all that the accepted answers settle.
 
 ```stet
 var scan = pager.merged_scan(:forward, cursor, 2)
@@ -288,6 +288,7 @@ A *correct* source has no two rows with one key, and answers as `request.select`
   - That a list of one source gives the same requests and pages as `pager.page`.
 - That `merged_page` returns without a panic, and passes on a refusal or your own failure. That a token still works after the sources change, and that a poll finds new rows.
 - Merges of a million rows, from 2 sources and from 200,000 (test/large_merges.stet).
+- That a scan of 200,000 sources takes under a second, in each of five orders of answering (test/answer_order.stet).
 - That a page allocates no more when the key or the filter carries a lot of data.
 - The token's format, tokens for other types of key, and refusing bad tokens.
 - The SQL above, for the key of two parts, on tables of 200,000 orders (test/readme_sql.py). Both forms give the right rows on SQLite. On Postgres, the first does too, and reads fewer than 100 rows for a limit of 21. On SQLite, the second takes a bounded number of steps. The script needs Python, and skips Postgres if that isn't installed.

@@ -7,4 +7,4 @@ import bytes { Bytes }
 import codec
 import crc
 
-part order, request, cursor, pager, scan, merge, token, terms, merge_terms, proofs/merging
+part order, request, cursor, pager, scan, merge, due, token, terms, merge_terms, proofs/merging

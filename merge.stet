@@ -30,7 +30,7 @@ pub type MergedScan<Item: Owned, K: SortKey> {
   internal readonly merged: Scan<Item, K>,
 
   // The sources that haven't ended, and have no rows waiting. The lowest is first.
-  internal readonly due: Deque<Size>,
+  internal readonly due: DueSources,
 
   // The rows that have been fetched, and that the walk hasn't moved past.
   waiting: Heap<Fetched<Item, K>>,
@@ -51,7 +51,10 @@ pub type MergedScan<Item: Owned, K: SortKey> {
   )
 
   claim every row in @merged.passed { not @merged.is_ahead(@merged.pager.key_of(row)) }
-  claim every source in @due.items() { source < @source_count }
+  claim @due.standings.size == @source_count
+
+  // If more sources are due than the budget has left, only the lowest are asked.
+  claim @due.keeps_to(@merged.fetches_left)
 
   // While the page has room, nothing further on is lost.
   claim if @merged.progress is :short { @waits_in_order() }
@@ -107,7 +110,7 @@ pub fn Pager.merged_page<Item: Owned, K: SortKey, E>(
   claim before ask<K, Item>(_, request, _) { @first_limit <= request.limit <= @max_limit }
 
   var scan = @merged_scan(direction, cursor, source_count)
-  while scan.merged.request() is some(request) and scan.due.size > 0 {
+  while scan.merged.request() is some(request) and not scan.due.is_empty() {
     invariant identical(scan.merged.pager, self) and scan.merged.direction == direction
     invariant identical(scan.merged.origin, cursor) and scan.source_count == source_count
     invariant scan.can_move()
@@ -116,7 +119,7 @@ pub fn Pager.merged_page<Item: Owned, K: SortKey, E>(
       scan.merged.fetches_left == budget - ask.calls.size
     }
 
-    source = scan.due[0]
+    source = scan.due.first
     scan.supply(source, ask(source, request, fetch))
   }
 
@@ -152,7 +155,7 @@ pub fn Pager.merged_scan(
       and result.merged.limit == @first_limit
       and result.source_count == source_count
       and result.answers.size == 0
-      and result.due.size == source_count
+      and result.due.items.size == source_count
       and result.can_move()
   }
 
@@ -162,38 +165,20 @@ pub fn Pager.merged_scan(
 
   var merged = @scan(direction, cursor)
   if source_count == 0 { merged.progress = :exhausted }
-  due = Deque.of(List<Size>.filled_by(source_count, source => source))
-  prove every source in 0..source_count { due.items()[source] == source }
+  due = DueSources.all(source_count)
   MergedScan { merged, due, waiting: Heap(), source_count: proof_only(source_count) }
 }
 
 // Returns the requests that are due and unanswered, lowest source first. There are none if the page
 // is ready or the budget is spent.
 pub fn MergedScan.requests(self) -> List<SourceRequest<K>> {
-  claim result.size == if @merged.request() is none { 0 } else { @request_count() }
+  claim result.size == if @merged.request() is none { 0 } else { @due.asked_count }
   claim every at, each in result {
-    each.source == @due[at] and identical(some(each.request), @merged.request())
+    each.source == @due.items[at] and identical(some(each.request), @merged.request())
   }
 
   request = @merged.request() else return []
-  List.filled_by(@request_count(), at => SourceRequest { source: @due[at], request })
-}
-
-// If more sources are due than the budget has left, only the lowest are asked.
-inline fn MergedScan.request_count(self) -> Size {
-  if @merged.fetches_left is some(left) { min(left, @due.size) } else { @due.size }
-}
-
-// Returns where a source is among those that are asked.
-fn MergedScan.find_asked(self, source: Size) -> Size? {
-  claim if result is some(at) { at < @due.size and @due[at] == source }
-  claim (result is none) == every at in 0..@request_count() { @due[at] != source }
-
-  for at in 0..@request_count() {
-    if @due[at] == source { return at }
-  }
-
-  none
+  @due.requests(request)
 }
 
 // Takes a source's answer to its request. An answer that's refused changes nothing, so the request
@@ -216,7 +201,7 @@ pub fn MergedScan.supply(edit self, source: Size, take rows: List<Item>) fails B
   // The limit grows once all the requests that were due together have been answered.
   claim if succeeds {
     @merged.limit
-      == if old @due.size == 1 {
+      == if old @due.items.size == 1 {
         min(2 * old @merged.limit, @merged.pager.max_limit)
       } else {
         old @merged.limit
@@ -225,11 +210,11 @@ pub fn MergedScan.supply(edit self, source: Size, take rows: List<Item>) fails B
 
   claim if succeeds and (old self).can_move() { @can_move() }
   claim if succeeds and @merged.passed.size == 0 and @merged.progress is not :exhausted {
-    old @merged.passed.size == 0 and @due.size == old @due.size - 1
+    old @merged.passed.size == 0 and @due.items.size == old @due.items.size - 1
   }
 
   request = @merged.request() else supplied_unasked()
-  place = @find_asked(source) else supplied_unasked()
+  if not @due.is_asked(source) { supplied_unasked() }
   keys = @merged.pager.keys_of(rows)
   request.check(keys) catch problem { fail BadSourceAnswer { source, problem } }
 
@@ -239,11 +224,27 @@ pub fn MergedScan.supply(edit self, source: Size, take rows: List<Item>) fails B
   prove every row in @merged.passed { not @merged.pager.has_key(rows, @merged.pager.key_of(row)) }
   proof first_copies_stay(@merged.pager, @merged.passed, @answers, answer)
 
-  _ = @due.remove(place)
+  @due.remove(source)
   if @merged.fetches_left is some(left) { @merged.fetches_left = left - 1 }
   has_ended = if @merged.pager.fills_answers { rows.size < request.limit } else { rows.is_empty() }
   hold(edit @waiting, request.direction, source, rows, keys, has_ended)
   @answers = proof_only(@answers + [answer])
+
+  // This source will be asked for whatever its answer left out, and the others still will be.
+  prove every key: K {
+    if @merged.is_ahead(key) {
+      @merged.pager.spans(answer, key)
+        or has_sequel_before(@waiting, source, key, request.direction)
+    }
+  }
+
+  prove every other in 0..@source_count {
+    every key: K {
+      if has_sequel_before(old @waiting, other, key, request.direction) {
+        has_sequel_before(@waiting, other, key, request.direction)
+      }
+    }
+  }
 
   // Requests that are still due may have been sent, so their limit mustn't change.
   if @due.is_empty() {
@@ -259,13 +260,13 @@ fn MergedScan.advance(edit self) {
   claim @is_same_page_as(old self) and identical(@answers, old @answers)
   claim @merged.fetches_left == old @merged.fetches_left
   claim @merged.limit == old @merged.limit
-  claim if old @due.size > 0 {
+  claim if old @due.items.size > 0 {
     identical(self, old self)
   } else {
     @merged.passed.size > 0 or @merged.progress is :exhausted
   }
 
-  claim @merged.progress is not :short or @due.size > 0
+  claim @merged.progress is not :short or @due.items.size > 0
 
   while @due.is_empty() {
     invariant @merged.progress is not :exhausted
@@ -275,7 +276,7 @@ fn MergedScan.advance(edit self) {
     decreases @waiting.size
 
     spec earlier = @merged
-    first = pop_copies(edit @waiting, @merged.direction, edit @due) else {
+    first = pop_copies(edit @waiting, @merged.direction, edit @due, @merged.fetches_left) else {
       @merged.progress = :exhausted
       return
     }
@@ -334,11 +335,14 @@ fn hold<Item: Owned, K: SortKey>(
 fn pop_copies<Item: Owned, K: SortKey>(
   edit waiting: Heap<Fetched<Item, K>>,
   direction: Direction,
-  edit due: Deque<Size>,
+  edit due: DueSources,
+  fetches_left: Size?,
 ) -> Fetched<Item, K>? {
-  proved require is_walk_heap(waiting, direction)
+  proved require is_walk_heap(waiting, direction) and due.keeps_to(fetches_left)
+  proved require every each in waiting.items() { each.source < due.standings.size }
   claim is_walk_heap(waiting, direction)
   claim (result is none) == (old waiting.size == 0)
+  claim due.standings.size == old due.standings.size and due.keeps_to(fetches_left)
   claim if result is none { identical(waiting, old waiting) and identical(due, old due) }
   claim if result is not none { waiting.size < old waiting.size }
   claim if result is some(first) {
@@ -350,30 +354,24 @@ fn pop_copies<Item: Owned, K: SortKey>(
       and every each in old waiting.items() {
         includes(waiting.items(), each)
           or (not direction.meets_first(first.key, each.key)
-            and (not each.has_sequel or due.items().has(each.source)))
+            and (not each.has_sequel or due.items.has(each.source)))
       }
   }
 
-  claim every source in due.items() {
-    (old due).items().has(source) or any each in old waiting.items() { each.source == source }
-  }
-
   first = try waiting.pop((a, b) => a.comes_before(b, direction))
-  if first.has_sequel { due.push_back(first.source) }
+  if first.has_sequel { due.add(first.source, fetches_left) }
   while waiting.peek() is some(next) and not direction.meets_first(first.key, next.key) {
     invariant is_walk_heap(waiting, direction)
     invariant every each in waiting.items() { includes(old waiting.items(), each) }
     invariant every each in old waiting.items() {
       includes(waiting.items(), each)
         or (not direction.meets_first(first.key, each.key)
-          and (not each.has_sequel or due.items().has(each.source)))
+          and (not each.has_sequel or due.items.has(each.source)))
     }
 
-    invariant every source in due.items() {
-      (old due).items().has(source) or any each in old waiting.items() { each.source == source }
-    }
+    invariant due.standings.size == old due.standings.size and due.keeps_to(fetches_left)
 
-    if next.has_sequel { due.push_back(next.source) }
+    if next.has_sequel { due.add(next.source, fetches_left) }
     _ = waiting.pop((a, b) => a.comes_before(b, direction))
   }
 

@@ -137,18 +137,28 @@ spec fn MergedScan.will_ask_for_the_rest(self) -> Bool {
 }
 
 spec fn MergedScan.will_ask(self, source: Int, key: K) -> Bool {
-  (@merged.is_ahead(key) and any each in @due.items() { each == source })
-    or any each in @waiting.items() {
-      each.source == source and each.has_sequel and @merged.direction.meets_first(each.key, key)
-    }
+  (@merged.is_ahead(key) and @due.items.has(source))
+    or has_sequel_before(@waiting, source, key, @merged.direction)
+}
+
+spec fn has_sequel_before<Item: Owned, K: SortKey>(
+  waiting: Heap<Fetched<Item, K>>,
+  source: Int,
+  key: K,
+  direction: Direction,
+) -> Bool {
+  any each in waiting.items() {
+    each.source == source and each.has_sequel and direction.meets_first(each.key, key)
+  }
 }
 
 // Whether a page with room has a source to ask, and one that hasn't moved can afford to ask them
 // all.
 internal spec fn MergedScan.can_move(self) -> Bool {
   if @merged.progress is :short {
-    @due.size > 0
-      and (@merged.passed.size > 0 or if @merged.fetches_left is some(left) { left >= @due.size })
+    @due.items.size > 0
+      and (@merged.passed.size > 0
+        or if @merged.fetches_left is some(left) { left >= @due.items.size })
   }
 }
 

@@ -71,7 +71,7 @@ fn run_merged_scan(
     invariant scan.can_move() and are_correct(histories, is_uncapped, scan.answers)
     invariant scan.merged.passed.size > 0
       or scan.merged.progress is :exhausted
-      or scan.due.size + count == histories.size
+      or scan.due.items.size + count == histories.size
 
     requests = scan.requests()
     if requests.is_empty() { break }
