@@ -1,5 +1,5 @@
 // Requests to several sources that grow, up to a ceiling, each time a page is refilled.
-import keyset { BadSourceAnswer, Count, Page, Pager }
+import keyset { BadSourceAnswer, Count, Cursor, Page, Pager }
 import ./numbers { NumberKey, is_multiple, key_of, one_to }
 
 // `asked` has each request's source, limit and the key that it asks from, as in "A4", "A8 after 7".
@@ -91,4 +91,51 @@ test "neither a refusal nor another source's answer changes a request that's due
 
   scan.supply(0, [5, 6])
   expect scan.requests().map(due => due.request.limit) == [16, 16]
+}
+
+type Few = Int where 1 <= it <= 12
+
+// The numbers from 1 are dealt in turn to the sources, and one in `rarity` matches.
+data Deal { source_count: Few, page_size: Few, rarity: Few, row_count: u8 }
+
+// The rows of each source that a page passes, as README.md works it out.
+fn Deal.share(self) -> Count { (@page_size * @rarity).ceil_div(@source_count) }
+
+data Cost { pages: Int = 0, requests: Int = 0, rows: Int = 0 }
+
+fn Deal.cost_of_walk(self, batch_size: Count, ceiling: Count?) -> Cost {
+  sources = List.filled_by(
+    @source_count,
+    source => one_to(@row_count).filter(n => n % @source_count == source),
+  )
+  pager = Pager(key_of, @page_size, is_multiple(_, @rarity), batch_size, none, true, ceiling)
+  var cost = Cost {}, onward: Cursor<NumberKey>? = Cursor<NumberKey>.outside
+  while onward is some(cursor) {
+    page = pager.merged_page(:forward, cursor, sources.size, (source, request) => {
+      rows = request.select(sources[source], key_of)
+      cost.requests += 1
+      cost.rows += rows.size
+      rows
+    })
+
+    cost.pages += 1
+    onward = page.next()
+  }
+
+  cost
+}
+
+test "with a batch size just above a source's share, a page asks each source once" (deal: Deal) {
+  cost = deal.cost_of_walk(deal.share() + 1, none)
+  expect cost.requests == cost.pages * deal.source_count
+}
+
+test "a page wastes at most one answer from each source, however its limits grow" (
+  deal: Deal,
+  batch_size: Few,
+  ceiling: Few,
+) {
+  cost = deal.cost_of_walk(batch_size, ceiling)
+  expect cost.rows - deal.row_count
+    <= (cost.pages - 1) * deal.source_count * max(batch_size, ceiling)
 }
