@@ -128,7 +128,7 @@ By default, nothing else is. A source may give a different number of rows each t
 A cursor or a token works with either kind of pager.
 
 ## Growing requests
-**Give a `batch_ceiling` if requests are costly and your filter's matches may be rare.** With a filter that keeps one row in 1,000, a page of 20 takes 953 requests, and with `batch_ceiling: 1000` it takes 25. Unlike a large `batch_size`, a ceiling fetches no extra rows for a page that its first answer fills. Choose the most rows that you'd want in one answer.
+**Give a `batch_ceiling` if requests are costly and your filter's matches may be rare.** With a filter that keeps one row in 1,000, a page of 20 takes 953 requests, and with `batch_ceiling: 1000` it takes 25. Unlike a large `batch_size`, a ceiling fetches no extra rows for a page that its first answer fills. With one source, choose the most rows that you'd want in one answer. **With many sources, a high ceiling can fetch 22 times the rows and save no requests,** so see [Sizes for many sources](#sizes-for-many-sources) first.
 
 - A page's first request to a source asks for the batch size. Every page starts there again.
 - Each later request has twice the limit of the one that was answered last, up to the ceiling, however many rows that answer had. For pages of 3 and a ceiling of 100, the limits are 4, 8, 16, 32, 64, 100, 100 and so on. A ceiling that's no higher than the batch size changes nothing.
@@ -188,6 +188,21 @@ It has these limits:
 - Every page asks every source, and keeps one answer from each in memory. With a ceiling, each of those may be that large, and larger answers take longer per row to merge. Rows that it doesn't get to are fetched again for the next page.
 - An item that moves between sources while a page is being fetched may be missed.
 - A poll doesn't find a row that a slow source adds behind the cursor.
+
+### Sizes for many sources
+A page may waste most of its last answer from every source. And since a refill to any source doubles the limit, one page's requests to many sources soon reach the ceiling. So go by a source's *share*, which is how many of its rows a page passes. If the sources are evenly interleaved, that's the page size, times the rows for each match, divided by the number of sources.
+
+- **If you know the share, set `batch_size` a little above it, and give no ceiling.** A page then asks each source about once, which is the least that it can.
+- **If the share varies, keep the ceiling near its usual value,** so that a page wastes at most about as many rows as it passes. A ceiling saves few requests unless the share is several times the batch size, so otherwise leave it out.
+
+For example, a million keys are dealt in turn to 100 sources, pages are of 20, the promise is made, and the filter keeps one row in 200. The share is 20 × 200 / 100 = 40, and a whole walk costs this:
+
+| With | Requests | Rows fetched |
+|-|-|-|
+| the defaults | 50,000 | 1,049,800 |
+| `batch_ceiling: 1000` | 50,000 | 23,403,079 |
+| `batch_ceiling: 40` | 50,000 | 1,522,900 |
+| `batch_size: 42` | 25,000 | 1,049,800 |
 
 ## An order of your own
 Any type can be a key, or a part of one, if you give it a line for `SortKey`. Two keys *tie* if neither precedes the other. For all the values that your source can hold, `precedes` has to obey these rules:
@@ -289,6 +304,7 @@ A *correct* source has no two rows with one key, and answers as `request.select`
 - That `merged_page` returns without a panic, and passes on a refusal or your own failure. That a token still works after the sources change, and that a poll finds new rows.
 - Merges of a million rows, from 2 sources and from 200,000 (test/large_merges.stet).
 - That a scan of 200,000 sources takes under a second, in each of five orders of answering (test/answer_order.stet).
+- The costs in [Sizes for many sources](#sizes-for-many-sources) (test/readme_costs.stet). For evenly dealt sources, that a batch size above the share takes one request to each for a page, and that a page wastes at most one answer from each.
 - That a page allocates no more when the key or the filter carries a lot of data.
 - The token's format, tokens for other types of key, and refusing bad tokens.
 - The SQL above, for the key of two parts, on tables of 200,000 orders (test/readme_sql.py). Both forms give the right rows on SQLite. On Postgres, the first does too, and reads fewer than 100 rows for a limit of 21. On SQLite, the second takes a bounded number of steps. The script needs Python, and skips Postgres if that isn't installed.

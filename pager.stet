@@ -36,7 +36,8 @@ type Functions<Item: Owned, K: SortKey> { key_of: fn(Item) -> K, filter: (fn(Ite
 //
 // With a `batch_ceiling` above the batch size, only a page's first request to each source asks for
 // the batch size. Each refill asks for twice as many rows as the last, up to the ceiling. The
-// promise of `fills_answers` then has to hold for every limit up to it.
+// promise of `fills_answers` then has to hold for every limit up to it. With many sources, keep it
+// near the rows that a page passes in each one, since a page may waste an answer from them all.
 pub fn Pager.new(
   take key_of: fn(Item) -> K,
   page_size: Count,

@@ -46,4 +46,6 @@ fn main() {
 
   expect_in_readme("the defaults", plain)
   expect_in_readme("`batch_ceiling: 1000`", grown)
+  expect_in_readme("`batch_ceiling: 40`", cost_of_walk(batch_ceiling: 40))
+  expect_in_readme("`batch_size: 42`", cost_of_walk(batch_size: 42))
 }
