@@ -1,31 +1,14 @@
 // Requests to several sources that grow, up to a ceiling, each time a page is refilled.
-import keyset { BadSourceAnswer, Count, Cursor, Page, Pager }
+import keyset { BadSourceAnswer, Count, Cursor, Pager }
+import ./both_ways { Seen, merge_both_ways }
 import ./numbers { NumberKey, is_multiple, key_of, one_to }
 
-// `asked` has each request's source, limit and the key that it asks from, as in "A4", "A8 after 7".
-data Seen { page: Page<Int, NumberKey>, asked: List<Text> }
-
-// Gets the first page in one call, and expects the same from a scan that's answered highest source
-// first.
-fn first_page(pager: Pager<Int, NumberKey>, sources: [List<Int>]) -> Seen {
-  var asked = List<Text>()
-  page = pager.merged_page(:forward, :outside, sources.size, (source, request) => {
-    from = if request.bound is :excluding(key) { " after {key.value}" } else { "" }
-    asked.push("{["A", "B"][source]}{request.limit}{from}")
-    request.select(sources[source], key_of)
+// Gives each request's source, limit and the key that it asks from, as in "A4", "A8 after 7".
+fn asked_in(seen: Seen<Int, NumberKey>) -> List<Text> {
+  seen.asked.map(each => {
+    from = if each.request.bound is :excluding(key) { " after {key.value}" } else { "" }
+    "{["A", "B"][each.source]}{each.request.limit}{from}"
   })
-
-  var scan = pager.merged_scan(:forward, :outside, sources.size)
-  loop {
-    requests = scan.requests()
-    if requests.is_empty() { break }
-    for due in reverse requests {
-      scan.supply(due.source, due.request.select(sources[due.source], key_of))
-    }
-  }
-
-  expect scan.finish() == page
-  Seen { page, asked }
 }
 
 fn multiples_of(
@@ -38,9 +21,9 @@ fn multiples_of(
 
 test "every source's first request has the batch size" {
   far_ahead = one_to(10).map(i => 2000 + i)
-  Seen { page, asked } = first_page(multiples_of(100), [one_to(1000), far_ahead])
-  expect page.items == [100, 200, 300] and page.end == :after(key_of(324))
-  expect asked == [
+  seen = merge_both_ways(multiples_of(100), [one_to(1000), far_ahead])
+  expect seen.page.items == [100, 200, 300] and seen.page.end == :after(key_of(324))
+  expect asked_in(seen) == [
     "A4", "B4", "A8 after 4", "A16 after 12", "A32 after 28", "A64 after 60", "A100 after 124",
     "A100 after 224",
   ]
@@ -49,33 +32,33 @@ test "every source's first request has the batch size" {
 test "a refill doubles the limit that was answered last, whichever source that was for" {
   odd = one_to(50).map(i => 2 * i - 1)
   even = one_to(50).map(i => 2 * i)
-  Seen { page, asked } = first_page(multiples_of(10), [odd, even])
-  expect page.items == [10, 20, 30] and page.end == :after(key_of(39))
-  expect asked == ["A4", "B4", "A8 after 7", "B16 after 8", "A32 after 23"]
+  seen = merge_both_ways(multiples_of(10), [odd, even])
+  expect seen.page.items == [10, 20, 30] and seen.page.end == :after(key_of(39))
+  expect asked_in(seen) == ["A4", "B4", "A8 after 7", "B16 after 8", "A32 after 23"]
 }
 
 test "sources that fall due together get the same limit, in any order of answering" {
-  Seen { page, asked } = first_page(multiples_of(7), [one_to(100), one_to(100)])
-  expect page.items == [7, 14, 21] and page.end == :after(key_of(27))
-  expect asked == ["A4", "B4", "A8 after 4", "B8 after 4", "A16 after 12", "B16 after 12"]
+  seen = merge_both_ways(multiples_of(7), [one_to(100), one_to(100)])
+  expect seen.page.items == [7, 14, 21] and seen.page.end == :after(key_of(27))
+  expect asked_in(seen) == ["A4", "B4", "A8 after 4", "B8 after 4", "A16 after 12", "B16 after 12"]
 }
 
 test "with the promise, one source's answer doesn't make another's full answer pass for its end" {
   pager = multiples_of(10, fills_answers: true)
-  expect first_page(pager, [one_to(5), one_to(100)]).page.items == [10, 20, 30]
-  expect first_page(pager, [one_to(100), one_to(5)]).page.items == [10, 20, 30]
+  expect merge_both_ways(pager, [one_to(5), one_to(100)]).page.items == [10, 20, 30]
+  expect merge_both_ways(pager, [one_to(100), one_to(5)]).page.items == [10, 20, 30]
 }
 
 test "with the promise, a source has ended when it's short of its grown limit" {
-  Seen { page, asked } = first_page(multiples_of(10, fills_answers: true), [one_to(20), one_to(11)])
-  expect page.items == [10, 20] and page.is_last
-  expect asked == ["A4", "B4", "A8 after 4", "B8 after 4", "A16 after 12"]
+  seen = merge_both_ways(multiples_of(10, fills_answers: true), [one_to(20), one_to(11)])
+  expect seen.page.items == [10, 20] and seen.page.is_last
+  expect asked_in(seen) == ["A4", "B4", "A8 after 4", "B8 after 4", "A16 after 12"]
 }
 
 test "a request to any source spends one of the budget, whatever its limit" {
-  Seen { page, asked } = first_page(multiples_of(10, max_fetches: 5), [one_to(100), one_to(100)])
-  expect page.items == [10] and page.end == :after(key_of(12)) and page.is_cut_short
-  expect asked == ["A4", "B4", "A8 after 4", "B8 after 4", "A16 after 12"]
+  seen = merge_both_ways(multiples_of(10, max_fetches: 5), [one_to(100), one_to(100)])
+  expect seen.page.items == [10] and seen.page.end == :after(key_of(12)) and seen.page.is_cut_short
+  expect asked_in(seen) == ["A4", "B4", "A8 after 4", "B8 after 4", "A16 after 12"]
 }
 
 test "neither a refusal nor another source's answer changes a request that's due" {

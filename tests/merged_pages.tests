@@ -1,50 +1,20 @@
 // Walks through several sources, each in one call and by scans.
-import keyset { BadSourceAnswer, BudgetTooSmall, Cursor, Direction, Page, Pager, Request }
+import keyset { BadSourceAnswer, BudgetTooSmall, Cursor, Direction, Pager }
+import ./both_ways { Seen, Step, merge_both_ways, merged_page_both_ways, step, steps_from }
 import ./numbers { NumberKey, is_multiple, key_of, one_to, page_of }
 
-// `:last` is the end in the walk's direction, so going backward it's `is_first`.
-type Mark = unmarked | cut_short | last
-
-// `asked` has the letter of each request's source, and the key that it asks from, as in "A B A3".
-data Seen { items: List<Int>, asked: Text, mark: Mark }
-
-fn seen(take items: List<Int>, asked: Str, mark: Mark = :unmarked) -> Seen {
-  Seen { items, asked, mark }
-}
-
-fn describe(source: Size, request: Request<NumberKey>) -> Text {
-  letter = ["A", "B", "C"][source]
-  match request.bound {
-    :unbounded => letter
-    :including(key) => "{letter}={key.value}"
-    :excluding(key) => "{letter}{key.value}"
-  }
-}
-
-// Gets a page in one call, and expects the same from a scan that's answered highest source first.
-fn page_both_ways<Item: Owned + Copy + Equal>(
-  pager: Pager<Item, NumberKey>,
-  direction: Direction,
-  cursor: Cursor<NumberKey>,
-  source_count: Size,
-  fetch: fn(Size, Request<NumberKey>) -> List<Item>,
-) -> (Page<Item, NumberKey>, Text) {
-  var asked = List<Text>(), asked_by_scan = List<Text>()
-  page = pager.merged_page(direction, cursor, source_count, (source, request) => {
-    asked.push(describe(source, request))
-    fetch(source, request)
+// Gives the letter of each request's source, and the key that it asks from, as in "A B A3".
+fn asked_in(seen: Seen<Int, NumberKey>) -> Text {
+  words = seen.asked.map(each => {
+    letter = ["A", "B", "C"][each.source]
+    match each.request.bound {
+      :unbounded => "{letter}"
+      :including(key) => "{letter}={key.value}"
+      :excluding(key) => "{letter}{key.value}"
+    }
   })
 
-  var scan = pager.merged_scan(direction, cursor, source_count)
-  loop {
-    requests = scan.requests()
-    if requests.is_empty() { break }
-    asked_by_scan.append(requests.map(due => describe(due.source, due.request)))
-    for due in reverse requests { scan.supply(due.source, fetch(due.source, due.request)) }
-  }
-
-  expect asked_by_scan == asked and scan.finish() == page
-  (page, asked.join(" "))
+  words.join(" ")
 }
 
 // Walks to the end. Source A gives at most `cap` rows in an answer.
@@ -54,42 +24,13 @@ fn walk(
   sources: [List<Int>],
   origin: Cursor<NumberKey> = :outside,
   cap: Int? = none,
-) -> List<Seen> {
-  var pages = List<Seen>(), onward: Cursor<NumberKey>? = origin
-  while onward is some(cursor) {
-    (page, asked) = page_both_ways(pager, direction, cursor, sources.size, (source, request) => {
+) -> List<Step<Text>> {
+  steps_from(origin, direction, asked_in, cursor => {
+    merged_page_both_ways(pager, direction, cursor, sources.size, (source, request) => {
       rows = request.select(sources[source], key_of)
       if source == 0 and cap is some(most) { copy rows.first_items(most) } else { rows }
     })
-
-    onward = if direction is :forward { page.next() } else { page.previous() }
-    expect not (page.is_cut_short and onward is none)
-    mark: Mark = if onward is none {
-      :last
-    } else if page.is_cut_short {
-      :cut_short
-    } else {
-      :unmarked
-    }
-
-    pages.push(seen(page.items, asked, mark))
-  }
-
-  pages
-}
-
-fn full_page(
-  pager: Pager<Int, NumberKey>,
-  cursor: Cursor<NumberKey>,
-  sources: [List<Int>],
-) -> (Page<Int, NumberKey>, Text) {
-  page_both_ways(
-    pager,
-    :forward,
-    cursor,
-    sources.size,
-    (source, request) => request.select(sources[source], key_of),
-  )
+  })
 }
 
 const interleaved: List<List<Int>> = [[1, 4, 7, 10], [2, 5, 8], [3, 6, 9]]
@@ -98,40 +39,40 @@ const odd_and_even: List<List<Int>> = [[1, 3, 5, 7, 9], [2, 4, 6, 8, 10]]
 test "with the promise, a page asks each of three sources once" {
   pager = Pager(key_of, 4, fills_answers: true)
   expect walk(pager, :forward, interleaved) == [
-    seen([1, 2, 3, 4], "A B C"),
-    seen([5, 6, 7, 8], "A4 B4 C4"),
-    seen([9, 10], "A8 B8 C8", :last),
+    step([1, 2, 3, 4], "A B C"),
+    step([5, 6, 7, 8], "A4 B4 C4"),
+    step([9, 10], "A8 B8 C8", :last),
   ]
 
   expect walk(pager, :backward, interleaved) == [
-    seen([7, 8, 9, 10], "A B C"),
-    seen([3, 4, 5, 6], "A7 B7 C7"),
-    seen([1, 2], "A3 B3 C3", :last),
+    step([7, 8, 9, 10], "A B C"),
+    step([3, 4, 5, 6], "A7 B7 C7"),
+    step([1, 2], "A3 B3 C3", :last),
   ]
 }
 
 test "without the promise, the last page hears an empty answer from every source" {
   expect walk(Pager(key_of, 4), :forward, interleaved).last()
-    == seen([9, 10], "A8 B8 C8 C9 A10", :last)
+    == step([9, 10], "A8 B8 C8 C9 A10", :last)
 }
 
 test "only the source that has run out of rows is asked again" {
   expect walk(Pager(key_of, 4), :forward, odd_and_even, cap: 1) == [
-    seen([1, 2, 3, 4], "A B A1 A3"),
-    seen([5, 6, 7, 8], "A4 B4 A5 A7"),
-    seen([9, 10], "A8 B8 A9 B10", :last),
+    step([1, 2, 3, 4], "A B A1 A3"),
+    step([5, 6, 7, 8], "A4 B4 A5 A7"),
+    step([9, 10], "A8 B8 A9 B10", :last),
   ]
 }
 
 test "a budget of one request for each source still gets to the end" {
   expect walk(Pager(key_of, 4, max_fetches: 2), :forward, odd_and_even, cap: 1) == [
-    seen([1], "A B", :cut_short),
-    seen([2, 3], "A1 B1", :cut_short),
-    seen([4, 5], "A3 B3", :cut_short),
-    seen([6, 7], "A5 B5", :cut_short),
-    seen([8, 9], "A7 B7", :cut_short),
-    seen([10], "A9 B9", :cut_short),
-    seen([], "A10 B10", :last),
+    step([1], "A B", :cut_short),
+    step([2, 3], "A1 B1", :cut_short),
+    step([4, 5], "A3 B3", :cut_short),
+    step([6, 7], "A5 B5", :cut_short),
+    step([8, 9], "A7 B7", :cut_short),
+    step([10], "A9 B9", :cut_short),
+    step([], "A10 B10", :last),
   ]
 }
 
@@ -154,7 +95,7 @@ fn refunded(id: Int) -> Order { Order { id, is_paid: false } }
 
 fn paid_orders(direction: Direction, sources: [List<Order>], cap: Int) -> List<Order> {
   pager = Pager(by_id, 10, filter: is_paid)
-  (page, _) = page_both_ways(
+  Seen { page, .. } = merged_page_both_ways(
     pager,
     direction,
     :outside,
@@ -177,33 +118,33 @@ test "the filter judges only the copy in the lowest source" {
 
 test "a source whose rows are far ahead is asked only once" {
   pager = Pager(key_of, 5, filter: is_multiple(_, 100), batch_size: 100)
-  (page, asked) = full_page(pager, :outside, [one_to(1000), one_to(10).map(n => 2000 + n)])
-  expect page.items == [100, 200, 300, 400, 500] and page.end == :after(key_of(500))
-  expect asked == "A B A100 A200 A300 A400"
+  seen = merge_both_ways(pager, [one_to(1000), one_to(10).map(n => 2000 + n)])
+  expect seen.page.items == [100, 200, 300, 400, 500] and seen.page.end == :after(key_of(500))
+  expect asked_in(seen) == "A B A100 A200 A300 A400"
 }
 
 test "a token is the one that a single source gives, and works after the sources change" {
   pager = Pager(key_of, 3)
-  (first, _) = full_page(pager, :outside, [one_to(6), []])
+  first = merge_both_ways(pager, [one_to(6), []]).page
   token = first.end.encode("numbers")
   expect first.items == [1, 2, 3]
   expect token == page_of(pager, :forward, :outside, one_to(6)).end.encode("numbers")
 
   cursor = Cursor<NumberKey>.decode(token, "numbers")
   expect walk(pager, :forward, [[7], [5, 6], one_to(4)], cursor)
-    == [seen([4, 5, 6], "A3 B3 C3 C4"), seen([7], "A6 B6 C6 A7", :last)]
+    == [step([4, 5, 6], "A3 B3 C3 C4"), step([7], "A6 B6 C6 A7", :last)]
 }
 
 test "a poll finds the rows that any source adds, and with no sources it stays where it is" {
   pager = Pager(key_of, 4, fills_answers: true)
-  (last, _) = full_page(pager, :after(key_of(8)), interleaved)
+  last = merge_both_ways(pager, interleaved, :after(key_of(8))).page
   expect last.items == [9, 10] and last.is_last
 
-  (polled, _) = full_page(pager, last.end, [[1, 4, 7, 10, 12], [2, 5, 8], [3, 6, 9, 11]])
+  polled = merge_both_ways(pager, [[1, 4, 7, 10, 12], [2, 5, 8], [3, 6, 9, 11]], last.end).page
   expect polled.items == [11, 12] and polled.is_last
 
-  (empty, asked) = full_page(pager, polled.end, [])
-  expect empty.items.is_empty() and empty.is_last and empty.end == polled.end and asked == ""
+  Seen { page: empty, asked } = merge_both_ways(pager, [], polled.end)
+  expect empty.items.is_empty() and empty.is_last and empty.end == polled.end and asked.is_empty()
 }
 
 test "no row is lost when one source gives five rows at a time" {
@@ -232,5 +173,5 @@ test "a source's own failure is passed on" {
 test "the largest sizes and budget don't overflow" {
   most = Size.largest()
   pager = Pager(key_of, most, batch_size: each(none, most), max_fetches: most)
-  expect full_page(pager, :outside, interleaved).0.items == one_to(10)
+  expect merge_both_ways(pager, interleaved).page.items == one_to(10)
 }

@@ -1,51 +1,21 @@
 // Sources whose answers may have fewer rows than the limit, though they have more to give.
 import keyset { Cursor, Direction, Pager, Request }
+import ./both_ways { Step, page_both_ways, step, steps_from }
 import ./numbers { NumberKey, is_multiple, key_of, one_to, page_of }
 
-// `:last` is the source's end in the walk's direction, so going backward it's `is_first`.
-type Mark = unmarked | cut_short | last
-data Seen { items: List<Int>, requests: Int, mark: Mark }
-
-fn seen(take items: List<Int>, requests: Int, mark: Mark = :unmarked) -> Seen {
-  Seen { items, requests, mark }
-}
-
-// Walks to the end, and expects scans to give the same pages as `pager.page`, by the same requests.
+// Walks to the end, and counts each page's requests.
 fn walk(
   pager: Pager<Int, NumberKey>,
   direction: Direction,
   origin: Cursor<NumberKey>,
   fetch: fn(Request<NumberKey>) -> List<Int>,
-) -> List<Seen> {
-  var pages = List<Seen>(), onward: Cursor<NumberKey>? = origin
-  while onward is some(cursor) {
-    var requests = List<Request<NumberKey>>()
-    page = pager.page(direction, cursor, request => {
-      requests.push(request)
-      fetch(request)
-    })
-
-    var scan = pager.scan(direction, cursor)
-    for request in requests {
-      expect scan.request() == request
-      scan.supply(fetch(request))
-    }
-
-    expect scan.request() is none and scan.finish() == page
-    onward = if direction is :forward { page.next() } else { page.previous() }
-    expect not (page.is_cut_short and onward is none)
-    mark: Mark = if onward is none {
-      :last
-    } else if page.is_cut_short {
-      :cut_short
-    } else {
-      :unmarked
-    }
-
-    pages.push(seen(page.items, requests.size, mark))
-  }
-
-  pages
+) -> List<Step<Int>> {
+  steps_from(
+    origin,
+    direction,
+    seen => seen.asked.size,
+    cursor => page_both_ways(pager, direction, cursor, fetch),
+  )
 }
 
 // Answers from the keys 1 to `last`, with at most `cap` rows.
@@ -63,63 +33,63 @@ fn from_to(first: Int, last: Int) -> List<Int> { List.filled_by(last - first + 1
 
 test "a source that caps its answers at the page size shows all of its rows" {
   pager = Pager(key_of, 100)
-  full_pages = List.filled_by(10, i => seen(from_to(100 * i + 1, 100 * i + 100), 1))
+  full_pages = List.filled_by(10, i => step(from_to(100 * i + 1, 100 * i + 100), 1))
   expect walk(pager, :forward, :outside, request => capped(request, 1000, 100))
-    == full_pages + [seen([], 1, :last)]
+    == full_pages + [step([], 1, :last)]
   expect walk(pager, :backward, :outside, request => capped(request, 1000, 100))
-    == full_pages.reversed() + [seen([], 1, :last)]
+    == full_pages.reversed() + [step([], 1, :last)]
 }
 
 test "a batch size above the source's cap still fills a filtered page" {
   pager = Pager(key_of, 20, filter: is_multiple(_, 50), batch_size: 500)
   expect walk(pager, :forward, :outside, request => capped(request, 1000, 100))
-    == [seen(one_to(20).map(i => 50 * i), 10), seen([], 1, :last)]
+    == [step(one_to(20).map(i => 50 * i), 10), step([], 1, :last)]
 }
 
 test "a page goes on from the end of one file into the next" {
   forward = walk(Pager(key_of, 20), :forward, :outside, from_one_file)
   expect forward.flat_map(page => copy page.items) == one_to(1000)
-  expect forward[12] == seen(from_to(241, 260), 2)
+  expect forward[12] == step(from_to(241, 260), 2)
 
   backward = walk(Pager(key_of, 20), :backward, :outside, from_one_file)
   expect backward.reversed().flat_map(page => copy page.items) == one_to(1000)
-  expect backward[12] == seen(from_to(741, 760), 2)
+  expect backward[12] == step(from_to(741, 760), 2)
 }
 
 test "short answers spend the budget, and the next page resumes after them" {
   pager = Pager(key_of, 5, max_fetches: 3)
   expect walk(pager, :forward, :outside, request => capped(request, 7, 1))
-    == [seen([1, 2, 3], 3, :cut_short), seen([4, 5, 6], 3, :cut_short), seen([7], 2, :last)]
+    == [step([1, 2, 3], 3, :cut_short), step([4, 5, 6], 3, :cut_short), step([7], 2, :last)]
   expect walk(pager, :backward, :outside, request => capped(request, 7, 1))
-    == [seen([5, 6, 7], 3, :cut_short), seen([2, 3, 4], 3, :cut_short), seen([1], 2, :last)]
+    == [step([5, 6, 7], 3, :cut_short), step([2, 3, 4], 3, :cut_short), step([1], 2, :last)]
 }
 
-fn walk_full_answers(pager: Pager<Int, NumberKey>, last: Int) -> List<Seen> {
+fn walk_full_answers(pager: Pager<Int, NumberKey>, last: Int) -> List<Step<Int>> {
   walk(pager, :forward, :outside, request => request.select(one_to(last), key_of))
 }
 
 test "it takes an empty answer to end a walk, and that counts against the budget" {
-  expect walk_full_answers(Pager(key_of, 10), 3) == [seen([1, 2, 3], 2, :last)]
+  expect walk_full_answers(Pager(key_of, 10), 3) == [step([1, 2, 3], 2, :last)]
   expect walk_full_answers(Pager(key_of, 10, max_fetches: 1), 3)
-    == [seen([1, 2, 3], 1, :cut_short), seen([], 1, :last)]
+    == [step([1, 2, 3], 1, :cut_short), step([], 1, :last)]
 }
 
 test "a full page costs no fetch to learn whether it's the last, so an empty one may follow" {
   expect walk_full_answers(Pager(key_of, 3), 6)
-    == [seen([1, 2, 3], 1), seen([4, 5, 6], 1), seen([], 1, :last)]
+    == [step([1, 2, 3], 1), step([4, 5, 6], 1), step([], 1, :last)]
 }
 
 test "with the promise, a short answer ends the walk" {
   expect walk_full_answers(Pager(key_of, 10, max_fetches: 1, fills_answers: true), 3)
-    == [seen([1, 2, 3], 1, :last)]
+    == [step([1, 2, 3], 1, :last)]
   expect walk_full_answers(Pager(key_of, 3, fills_answers: true), 6)
-    == [seen([1, 2, 3], 1), seen([4, 5, 6], 1, :last)]
+    == [step([1, 2, 3], 1), step([4, 5, 6], 1, :last)]
 }
 
 test "a false promise loses the rows beyond the first short answer" {
   pager = Pager(key_of, 100, fills_answers: true)
   expect walk(pager, :forward, :outside, request => capped(request, 1000, 100))
-    == [seen(one_to(100), 1, :last)]
+    == [step(one_to(100), 1, :last)]
 }
 
 test "a token from either kind of pager works with either kind" {
@@ -135,5 +105,5 @@ test "a poll finds all that was added, one row at a time" {
   page = pager.page(:forward, :outside, request => capped(request, 3, 1))
   expect page.items == [1, 2, 3] and page.is_last
   expect walk(pager, :forward, page.end, request => capped(request, 5, 1))
-    == [seen([4, 5], 3, :last)]
+    == [step([4, 5], 3, :last)]
 }
