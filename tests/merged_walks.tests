@@ -1,31 +1,15 @@
 // Drawn walks through several sources, against a plain model of the rules.
 import bytes { Anywhere, Bytes }
 import keyset {
-  Ascending, Bound, BudgetTooSmall, Cursor, Descending, Direction, Page, Pager, Request, SortKey,
+  Ascending, Bound, BudgetTooSmall, Cursor, Descending, Direction, Page, Request, SortKey,
   SourceRequest,
 }
-import ./model { Ceiling, Change, Id, Listing, Rank, Row, apply, later_limit, names, table_of }
+import ./model {
+  AnyCase, Change, Id, Listing, Rank, Row, Settings, apply, index_of, names, pager_for, table_of,
+}
 
-type Small = Int where 1 <= it <= 4
-type Budget = Int where 1 <= it <= 9
 type Few = Int where 0 <= it <= 8
 type Tables = List<List<Row>> where it.size <= 4
-
-data Settings {
-  page_size: Small,
-  has_filter: Bool,
-  batch_size: Small?,
-  max_fetches: Budget?,
-  fills_answers: Bool,
-  batch_ceiling: Ceiling?,
-  direction: Direction,
-
-  // How many rows a source adds to each answer, beyond its limit.
-  surplus: Small?,
-
-  // The most rows in each source's answers. There's no cap beyond this list, or with the promise.
-  caps: List<Small?>,
-}
 
 data Trial {
   tables: Tables,
@@ -50,20 +34,11 @@ test "merged walks by an integer" (trial: Trial) {
 }
 
 // "B" and "b" tie, so two copies of an item may spell its key differently.
-data AnyCase is Bytes { name: Text }
-
-AnyCase is SortKey {
-  fn precedes(self, other: Self) -> Bool { @name.lower_ascii() < other.name.lower_ascii() }
-}
-
 type NameKey = (AnyCase, Ascending<Rank>)
 
 fn by_name(row: Row) -> NameKey { (AnyCase { name: names[row.name] }, Ascending(row.rank)) }
 
-fn name_place(key: NameKey) -> Int {
-  index = names.find(key.0.name.lower_ascii()) else panic("no row has this name")
-  10 * index + key.1.value
-}
+fn name_place(key: NameKey) -> Int { 10 * index_of(key.0.name.lower_ascii()) + key.1.value }
 
 test "merged walks by a key of two parts, with an order of the user's own" (trial: Trial) {
   check_walks(Listing { key_of: by_name, place_of: name_place }, trial)
@@ -97,8 +72,7 @@ fn check_scan<K: SortKey + Equal>(
   settings = trial.settings
   pager = pager_for(listing, settings)
   var scan = pager.merged_scan(settings.direction, cursor, tables.size)
-  first_limit = settings.batch_size else (settings.page_size + 1)
-  var heard = List.filled(tables.size, Heard { next_limit: first_limit }), answers = 0
+  var heard = List.filled(tables.size, Heard { next_limit: settings.first_limit() }), answers = 0
   loop {
     (page, due) = expected(listing, settings, cursor, heard)
     left = if settings.max_fetches is some(budget) { budget - answers } else { due.size }
@@ -112,13 +86,12 @@ fn check_scan<K: SortKey + Equal>(
     SourceRequest { source, request } = requests[pick % requests.size]
     rows = answer(listing, settings, tables, source, request)
     heard[source].rows.extend(rows)
-    heard[source].has_ended =
-      rows.is_empty() or (settings.fills_answers and rows.size < request.limit)
+    heard[source].has_ended = settings.is_final(rows, request.limit)
 
     // A request that's already due keeps its limit.
     for other in 0..tables.size {
       if other == source or not due.any(each => each.source == other) {
-        heard[other].next_limit = later_limit(first_limit, request.limit, settings.batch_ceiling)
+        heard[other].next_limit = settings.later_limit(request.limit)
       }
     }
 
@@ -155,9 +128,9 @@ fn expected<K: SortKey>(
       each => each.has_ended
         or each.rows.any(other => sign * listing.place(other) >= sign * listing.place(row))
     )
-    if not is_settled or (keeps(settings, row) and items.size == settings.page_size) { break }
+    if not is_settled or (settings.keeps(row) and items.size == settings.page_size) { break }
     passed.push(row)
-    if keeps(settings, row) { items.push(row) }
+    if settings.keeps(row) { items.push(row) }
   }
 
   var due = List<SourceRequest<K>>()
@@ -251,7 +224,7 @@ fn check_unchanging<K: SortKey + Equal + Bytes<Anywhere>>(
   )
 
   merged = first_copies(listing, tables.flat_map(table => copy table))
-  expect seen == merged.filter(row => keeps(settings, row))
+  expect seen == merged.filter(row => settings.keeps(row))
 }
 
 // No key is seen twice or out of order, and none is missed that stays in one source and whose
@@ -266,7 +239,7 @@ fn check_changing<K: SortKey + Equal + Bytes<Anywhere>>(
   seen = walk(listing, settings, tables.size, (source, request) => {
     for at, table in tables {
       stayers[at].retain(row => table.any(other => listing.place(other) == listing.place(row)))
-      rejected.extend(table.filter(row => not keeps(settings, row)).map(row => listing.place(row)))
+      rejected.extend(table.filter(row => not settings.keeps(row)).map(row => listing.place(row)))
     }
 
     rows = answer(listing, settings, tables, source, request)
@@ -282,7 +255,7 @@ fn check_changing<K: SortKey + Equal + Bytes<Anywhere>>(
     rows
   })
 
-  expect seen == first_copies(listing, seen) and seen.all(row => keeps(settings, row))
+  expect seen == first_copies(listing, seen) and seen.all(row => settings.keeps(row))
   for row in stayers.flat_map(table => copy table) {
     place = listing.place(row)
     expect rejected.has(place) or seen.any(other => listing.place(other) == place)
@@ -317,17 +290,7 @@ fn walk<K: SortKey + Equal + Bytes<Anywhere>>(
   seen
 }
 
-fn pager_for<K: SortKey>(listing: Listing<K>, settings: Settings) -> Pager<Row, K> {
-  Settings { page_size, batch_size, max_fetches, fills_answers, batch_ceiling, .. } = settings
-  if settings.has_filter {
-    Pager(
-      listing.key_of, page_size, is_wanted, batch_size, max_fetches, fills_answers, batch_ceiling,
-    )
-  } else {
-    Pager(listing.key_of, page_size, none, batch_size, max_fetches, fills_answers, batch_ceiling)
-  }
-}
-
+// Each source keeps to one of the caps.
 fn answer<K: SortKey>(
   listing: Listing<K>,
   settings: Settings,
@@ -335,11 +298,7 @@ fn answer<K: SortKey>(
   source: Size,
   request: Request<K>,
 ) -> List<Row> {
-  var limit = request.limit + (settings.surplus else 0)
-  if not settings.fills_answers and source < settings.caps.size {
-    limit = min(limit, settings.caps[source] else limit)
-  }
-
+  limit = settings.answer_size(source, request.limit)
   listing.answer(tables[source], Request { ..request, limit })
 }
 
@@ -349,6 +308,3 @@ fn first_copies<K: SortKey>(listing: Listing<K>, rows: [Row]) -> List<Row> {
   sorted.dedup_by(row => listing.place(row))
   sorted
 }
-
-fn is_wanted(row: Row) -> Bool { row.is_wanted }
-fn keeps(settings: Settings, row: Row) -> Bool { row.is_wanted or not settings.has_filter }

@@ -1,4 +1,5 @@
 import keyset { Ascending, Descending, SortKey }
+import ./model { AnyCase }
 
 expect Ascending(1).precedes(Ascending(2)) and not Ascending(2).precedes(Ascending(2))
 expect Descending("b").precedes(Descending("ab")) and not Descending("b").precedes(Descending("b"))
@@ -35,14 +36,10 @@ test "a compound key sorts as a plain tuple does, with its descending parts nega
   }) == ((-x.a, x.b, x.c, -x.d, x.e) < (-y.a, y.b, y.c, -y.d, y.e))
 }
 
-data Name { text: Text }
-
-Name is SortKey {
-  fn precedes(self, other: Self) -> Bool { @text.lower_ascii() < other.text.lower_ascii() }
-}
-
 test "a part can have an order of the user's own, in which different values tie" {
-  expect (Name { text: "ann" }, Ascending(2)).precedes((Name { text: "Bo" }, Ascending(1)))
-  expect (Name { text: "ann" }, Ascending(1)).precedes((Name { text: "ANN" }, Ascending(2)))
-  expect not (Name { text: "ANN" }, Ascending(2)).precedes((Name { text: "ann" }, Ascending(1)))
+  expect (AnyCase { name: "ann" }, Ascending(2)).precedes((AnyCase { name: "Bo" }, Ascending(1)))
+  expect (AnyCase { name: "ann" }, Ascending(1)).precedes((AnyCase { name: "ANN" }, Ascending(2)))
+  expect not (AnyCase { name: "ANN" }, Ascending(2)).precedes(
+    (AnyCase { name: "ann" }, Ascending(1))
+  )
 }

@@ -1,25 +1,8 @@
 // Whole walks against a model, for several types of key. Every cursor goes through its token.
 import bytes { Anywhere, Bytes }
-import keyset { Ascending, Bound, Cursor, Descending, Direction, Page, Pager, Request, SortKey }
-import ./model { Ceiling, Change, Id, Listing, Rank, Row, apply, later_limit, names, table_of }
-
-type Small = Int where 1 <= it <= 4
-
-data Settings {
-  page_size: Small,
-  has_filter: Bool,
-  batch_size: Small?,
-  max_fetches: Small?,
-  fills_answers: Bool,
-  batch_ceiling: Ceiling?,
-  direction: Direction,
-
-  // How many rows the source adds to each answer, beyond its limit.
-  surplus: Small?,
-
-  // The most rows in each of a walk's answers, in rotation. There's no cap if it's empty, or if
-  // the source has promised to fill its answers.
-  caps: List<Small>,
+import keyset { Ascending, Bound, Cursor, Descending, Direction, Page, Request, SortKey }
+import ./model {
+  AnyCase, Change, Id, Listing, Rank, Row, Settings, apply, index_of, names, pager_for, table_of,
 }
 
 // `changes[n]` comes after the nth fetch. `landmark` only lends its key, and needn't be a row.
@@ -50,8 +33,6 @@ fn name_place(key: ThreePartKey) -> Int {
   1000 * index_of(key.0.value) - 100 * key.1.value - key.2.value
 }
 
-fn index_of(name: Text) -> Int { names.find(name) else panic("no row has this name") }
-
 test "walks by a key of three parts, with a text" (trial: Trial) {
   check_walks(Listing { key_of: by_name, place_of: name_place }, trial)
 }
@@ -74,13 +55,6 @@ fn pinned_place(key: FourPartKey) -> Int {
 
 test "walks by a key of four parts, with a Bool, a time and a text" (trial: Trial) {
   check_walks(Listing { key_of: pinned_first, place_of: pinned_place }, trial)
-}
-
-// "B" and "b" are different values that tie.
-data AnyCase is Bytes { name: Text }
-
-AnyCase is SortKey {
-  fn precedes(self, other: Self) -> Bool { @name.lower_ascii() < other.name.lower_ascii() }
 }
 
 type NestedKey = (AnyCase, TwoPartKey)
@@ -203,36 +177,27 @@ fn check_select<K: SortKey>(listing: Listing<K>, table: [Row], landmark: Row, li
 }
 
 // Walks from a cursor to the end, and checks each page's limits, size, budget and end on the way.
-// The pages are returned in sort order.
+// Its answers take the caps in turn. The pages are returned in sort order.
 fn walk<K: SortKey + Bytes<Anywhere>>(
   listing: Listing<K>,
   settings: Settings,
   origin: Cursor<K>,
   fetch: fn(Request<K>) -> List<Row>,
 ) -> List<Page<Row, K>> {
-  Settings { page_size, batch_size, max_fetches, fills_answers, batch_ceiling, direction, .. } =
-    settings
-  pager = if settings.has_filter {
-    Pager(
-      listing.key_of, page_size, is_wanted, batch_size, max_fetches, fills_answers, batch_ceiling,
-    )
-  } else {
-    Pager(listing.key_of, page_size, none, batch_size, max_fetches, fills_answers, batch_ceiling)
-  }
-
-  first_limit = batch_size else (page_size + 1)
+  Settings { page_size, max_fetches, direction, .. } = settings
+  pager = pager_for(listing, settings)
   var pages = List<Page<Row, K>>(), onward: Cursor<K>? = origin, answers = 0
   while onward is some(cursor) {
     token = cursor.encode("rows")
-    var fetches = 0, latest = List<Row>(), limit = first_limit
+    var fetches = 0, latest = List<Row>(), limit = settings.first_limit()
     page = pager.page(direction, Cursor<K>.decode(token, "rows"), request => {
       if fetches > 0 {
-        expect not is_final(settings, latest, limit)
-        limit = later_limit(first_limit, limit, batch_ceiling)
+        expect not settings.is_final(latest, limit)
+        limit = settings.later_limit(limit)
       }
 
       expect request.limit == limit
-      latest = fetch(Request { ..request, limit: answer_size(settings, answers, limit) })
+      latest = fetch(Request { ..request, limit: settings.answer_size(answers, limit) })
       answers += 1
       fetches += 1
       copy latest
@@ -240,7 +205,7 @@ fn walk<K: SortKey + Bytes<Anywhere>>(
 
     onward = if direction is :forward { page.next() } else { page.previous() }
     all_fit = matches(listing, settings, latest).all(row => page.items.has(row))
-    expect (onward is none) == (is_final(settings, latest, limit) and all_fit)
+    expect (onward is none) == (settings.is_final(latest, limit) and all_fit)
     expect page.items.size <= page_size
     expect page.is_cut_short == (page.items.size < page_size and onward is not none)
     if max_fetches is some(budget) { expect fetches <= budget }
@@ -249,18 +214,6 @@ fn walk<K: SortKey + Bytes<Anywhere>>(
   }
 
   pages
-}
-
-// The most rows that the source gives in a walk's nth answer.
-fn answer_size(settings: Settings, n: Int, limit: Int) -> Int {
-  most = limit + (settings.surplus else 0)
-  if settings.fills_answers or settings.caps.is_empty() { return most }
-  min(most, settings.caps[n % settings.caps.size])
-}
-
-// Whether an answer says that there are no rows beyond it.
-fn is_final(settings: Settings, answer: [Row], limit: Int) -> Bool {
-  answer.is_empty() or (settings.fills_answers and answer.size < limit)
 }
 
 fn rows_from<K: SortKey + Bytes<Anywhere>>(
@@ -284,8 +237,6 @@ fn joined<K: SortKey>(pages: [Page<Row, K>]) -> List<Row> {
   pages.flat_map(page => copy page.items)
 }
 
-fn is_wanted(row: Row) -> Bool { row.is_wanted }
-
 fn matches<K: SortKey>(listing: Listing<K>, settings: Settings, table: [Row]) -> List<Row> {
-  listing.sorted(table.filter(row => row.is_wanted or not settings.has_filter))
+  listing.sorted(table.filter(row => settings.keeps(row)))
 }
