@@ -1,6 +1,7 @@
 import cores
 import keyset { Bound, Pager, Request }
 import ./numbers { NumberKey, is_multiple, key_of, one_to, page_of }
+import ./orders { Order, by_id, is_paid, paid, refunded }
 
 test "a short page is refilled from where the last fetch stopped" {
   var bounds = List<Bound<NumberKey>>()
@@ -27,6 +28,20 @@ test "matches that don't fit are left for the next page" {
   expect first.items == [3, 6] and not first.is_last
   second = page_of(pager, :forward, first.end, one_to(13))
   expect second.items == [9, 12] and second.is_last
+}
+
+test "a row is judged as it is when a walk moves past it" {
+  pager = Pager(by_id, 2, filter: is_paid, batch_size: 4)
+  var orders: List<Order> = [paid(1), paid(2), refunded(3), paid(4), paid(5), paid(6)]
+  first = pager.page(:forward, :outside, request => request.select(orders, by_id))
+  expect first.items == [paid(1), paid(2)] and first.end == :after(key_of(3))
+
+  orders[2] = paid(3)
+  orders[3] = refunded(4)
+  second = pager.page(:forward, first.end, request => request.select(orders, by_id))
+  expect second.items == [paid(5), paid(6)] and second.start == :before(key_of(4))
+  expect pager.page(:backward, second.start, request => request.select(orders, by_id)).items
+    == [paid(2), paid(3)]
 }
 
 test "a filter that nothing passes gives one empty page" {

@@ -1,6 +1,7 @@
 // Walks by README.md's order for floats. test/readme_example.sh checks that this Score is that one.
 import bytes { Bytes }
 import keyset { Ascending, Count, Cursor, Direction, Pager, SortKey }
+import ./token_walks { ids_by_page }
 
 data Score is Bytes { value: F64 }
 
@@ -15,7 +16,6 @@ type PlayerKey = (Score, Ascending<Int>)
 
 fn by_score(player: Player) -> PlayerKey { (Score { value: player.score }, Ascending(player.id)) }
 
-// Returns the ids on each page of a whole walk, whose every cursor goes through a token.
 fn pages_of(
   players: [Player],
   direction: Direction,
@@ -23,15 +23,7 @@ fn pages_of(
   batch_size: Count,
 ) -> List<List<Int>> {
   pager = Pager(by_score, page_size, batch_size: batch_size)
-  var pages = List<List<Int>>(), onward: Cursor<PlayerKey>? = Cursor<PlayerKey>.outside
-  while onward is some(cursor) {
-    decoded = Cursor<PlayerKey>.decode(cursor.encode("scores"), "scores")
-    page = pager.page(direction, decoded, request => request.select(players, by_score))
-    pages.push(page.items.map(player => player.id))
-    onward = if direction is :forward { page.next() } else { page.previous() }
-  }
-
-  pages
+  ids_by_page(pager, direction, players, by_score, player => player.id)
 }
 
 test "scores that are NaN come last, and aren't lost" {

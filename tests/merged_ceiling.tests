@@ -29,12 +29,21 @@ test "every source's first request has the batch size" {
   ]
 }
 
+fn odd_and_even() -> List<List<Int>> {
+  [one_to(50).map(i => 2 * i - 1), one_to(50).map(i => 2 * i)]
+}
+
 test "a refill doubles the limit that was answered last, whichever source that was for" {
-  odd = one_to(50).map(i => 2 * i - 1)
-  even = one_to(50).map(i => 2 * i)
-  seen = merge_both_ways(multiples_of(10), [odd, even])
+  seen = merge_both_ways(multiples_of(10), odd_and_even())
   expect seen.page.items == [10, 20, 30] and seen.page.end == :after(key_of(39))
   expect asked_in(seen) == ["A4", "B4", "A8 after 7", "B16 after 8", "A32 after 23"]
+}
+
+test "limits grow going backward too" {
+  seen = merge_both_ways(multiples_of(10), odd_and_even(), direction: :backward)
+  expect seen.page.items == [80, 90, 100] and seen.page.start == :before(key_of(78))
+  expect seen.page.is_last and not seen.page.is_first
+  expect asked_in(seen) == ["A4", "B4", "B8 after 94", "A16 after 93"]
 }
 
 test "sources that fall due together get the same limit, in any order of answering" {

@@ -1,7 +1,9 @@
 // Walks through several sources, each in one call and by scans.
 import keyset { BadSourceAnswer, BudgetTooSmall, Cursor, Direction, Pager }
 import ./both_ways { Seen, Step, merge_both_ways, merged_page_both_ways, step, steps_from }
+import ./model { AnyCase }
 import ./numbers { NumberKey, is_multiple, key_of, one_to, page_of }
+import ./orders { Order, by_id, is_paid, paid, refunded }
 
 // Gives the letter of each request's source, and the key that it asks from, as in "A B A3".
 fn asked_in(seen: Seen<Int, NumberKey>) -> Text {
@@ -51,6 +53,17 @@ test "with the promise, a page asks each of three sources once" {
   ]
 }
 
+test "a jump to a key asks every source once, including that key" {
+  pager = Pager(key_of, 4, fills_answers: true)
+  forward = merge_both_ways(pager, interleaved, :before(key_of(5)))
+  backward = merge_both_ways(pager, interleaved, :after(key_of(5)), :backward)
+  expect forward.page.items == [5, 6, 7, 8] and backward.page.items == [2, 3, 4, 5]
+  for seen in [forward, backward] {
+    expect asked_in(seen) == "A=5 B=5 C=5" and seen.limits() == [5, 5, 5]
+    expect not seen.page.is_first and not seen.page.is_last
+  }
+}
+
 test "without the promise, the last page hears an empty answer from every source" {
   expect walk(Pager(key_of, 4), :forward, interleaved).last()
     == step([9, 10], "A8 B8 C8 C9 A10", :last)
@@ -86,13 +99,6 @@ test "a smaller budget is refused before any source is asked" {
   expect fetches == 0
 }
 
-data Order { id: Int, is_paid: Bool }
-
-fn by_id(order: Order) -> NumberKey { key_of(order.id) }
-fn is_paid(order: Order) -> Bool { order.is_paid }
-fn paid(id: Int) -> Order { Order { id, is_paid: true } }
-fn refunded(id: Int) -> Order { Order { id, is_paid: false } }
-
 fn paid_orders(direction: Direction, sources: [List<Order>], cap: Int) -> List<Order> {
   pager = Pager(by_id, 10, filter: is_paid)
   Seen { page, .. } = merged_page_both_ways(
@@ -114,6 +120,24 @@ test "the filter judges only the copy in the lowest source" {
   b: List<Order> = [paid(2), refunded(3), paid(4)]
   expect paid_orders(direction, [a, b], cap) == [paid(1), paid(3), paid(4)]
   expect paid_orders(direction, [b, a], cap) == [paid(1), paid(2), paid(4)]
+}
+
+fn by_name(name: Text) -> AnyCase { AnyCase { name } }
+
+test "requests and edges spell a key as the copy that counts does" {
+  sources: List<List<Text>> = [["ann", "Bo"], ["ANN", "BO", "cy"]]
+  Seen { page, asked } = merged_page_both_ways(
+    Pager(by_name, 3, batch_size: 2),
+    :forward,
+    :outside,
+    sources.size,
+    (source, request) => request.select(sources[source], by_name),
+  )
+
+  expect asked.map(each => Int(each.source)) == [0, 1, 0, 1]
+  expect asked[2..].all(each => each.request.bound == :excluding(by_name("Bo")))
+  expect page.items == ["ann", "Bo", "cy"]
+  expect page.start == :before(by_name("ann")) and not page.is_last
 }
 
 test "a source whose rows are far ahead is asked only once" {

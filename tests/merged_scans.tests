@@ -76,6 +76,20 @@ test "the lowest sources get what's left of the budget" {
   expect page.items == [1] and page.is_cut_short and page.next() == :after(key_of(1))
 }
 
+test "the lowest sources get the budget and keep their order, however they're answered" {
+  var scan = Pager(key_of, 4, max_fetches: 8).merged_scan(:forward, :outside, 5)
+  for source in [3, 0, 4, 2, 1] { scan.supply(source, [1]) }
+  expect asked(scan) == [0, 1, 2]
+  scan.supply(1, [])
+  expect asked(scan) == [0, 2]
+  scan.supply(2, [])
+  expect asked(scan) == [0]
+  scan.supply(0, [])
+  expect scan.requests().is_empty()
+  page = scan.finish()
+  expect page.items == [1] and page.end == :after(key_of(1)) and page.is_cut_short
+}
+
 test "a budget that can't ask every source is refused" {
   expect Pager(key_of, 4, max_fetches: 2).merged_scan(:forward, :outside, 3) fails BudgetTooSmall {
     max_fetches: 2,

@@ -1,5 +1,6 @@
-import keyset { Pager }
+import keyset { Ascending, Pager }
 import ./numbers { key_of, page_of }
+import ./token_walks { ids_by_page }
 
 test "pages lead forward to the end, and back again" {
   pager = Pager(key_of, 2, fills_answers: true)
@@ -63,6 +64,28 @@ test "an empty page keeps its place, and still leads back" {
   page = page_of(pager, :forward, :after(key_of(3)), [1, 2, 3])
   expect page.items.is_empty() and page.end == :after(key_of(3))
   expect page_of(pager, :backward, page.start, [1, 2, 3]).items == [2, 3]
+}
+
+data Job { id: Int, due: Int? }
+type JobKey = (Ascending<Bool>, Ascending<Int>, Ascending<Int>)
+
+// The first two parts are README.md's, for an optional column.
+fn by_due(job: Job) -> JobKey {
+  (Ascending(job.due is none), Ascending(job.due else 0), Ascending(job.id))
+}
+
+test "an optional column's missing values come last, and don't tie with its zeros" {
+  jobs: List<Job> = [
+    Job { id: 3, due: -1 },
+    Job { id: 2, due: 0 },
+    Job { id: 5, due: 0 },
+    Job { id: 1, due: none },
+    Job { id: 4, due: none },
+  ]
+
+  pager = Pager(by_due, 2, fills_answers: true)
+  expect ids_by_page(pager, :forward, jobs, by_due, job => job.id) == [[3, 2], [5, 1], [4]]
+  expect ids_by_page(pager, :backward, jobs, by_due, job => job.id) == [[1, 4], [2, 5], [3]]
 }
 
 data Offline {}
