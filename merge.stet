@@ -57,9 +57,9 @@ pub type MergedScan<Item: Owned, K: SortKey> {
   claim @due.keeps_to(@merged.fetches_left)
 
   // While the page has room, nothing further on is lost.
-  claim if @merged.progress is :short { @waits_in_order() }
-  claim if @merged.progress is :short { @holds_the_rest() }
-  claim if @merged.progress is :short { @will_ask_for_the_rest() }
+  claim if @merged.wants_rows() { @waits_in_order() }
+  claim if @merged.wants_rows() { @holds_the_rest() }
+  claim if @merged.wants_rows() { @will_ask_for_the_rest() }
 
 type Fetched<Item: Owned, K: SortKey> {
   row: Item,
@@ -102,12 +102,16 @@ pub fn Pager.merged_page<Item: Owned, K: SortKey, E>(
   }
 
   // It keeps to its budget, and is only cut short once that's spent.
-  claim if @max_fetches is some(budget) { ask.calls.size <= budget }
-  claim if succeeds and result.is_cut_short { @max_fetches == ask.calls.size }
-  claim if @max_fetches is some(budget) and budget < source_count { fails and ask never called }
+  claim if @max_fetches is some(budget) { call_merged_fetch.calls.size <= budget }
+  claim if succeeds and result.is_cut_short { @max_fetches == call_merged_fetch.calls.size }
+  claim if @max_fetches is some(budget) and budget < source_count {
+    fails and call_merged_fetch never called
+  }
 
   // No request is for less than the batch size, or for more unless the ceiling allows it.
-  claim before ask<K, Item>(_, request, _) { @first_limit <= request.limit <= @max_limit }
+  claim before call_merged_fetch<K, Item>(_, request, _) {
+    @first_limit <= request.limit <= @max_limit
+  }
 
   var scan = @merged_scan(direction, cursor, source_count)
   while scan.merged.request() is some(request) and not scan.due.is_empty() {
@@ -116,26 +120,17 @@ pub fn Pager.merged_page<Item: Owned, K: SortKey, E>(
     invariant scan.can_move()
     invariant were_answered(scan.answers)
     invariant if @max_fetches is some(budget) {
-      scan.merged.fetches_left == budget - ask.calls.size
+      scan.merged.fetches_left == budget - call_merged_fetch.calls.size
     }
 
     source = scan.due.first
-    scan.supply(source, ask(source, request, fetch))
+    scan.supply(source, call_merged_fetch(source, request, fetch))
   }
 
   spec witness = Merge { passed: scan.merged.passed, answers: scan.answers }
   page = scan.finish()
   prove @is_merged_page(cursor, direction, source_count, witness.passed, witness.answers, page)
   page
-}
-
-// Claims can't name a closure's calls, so every fetch goes through here.
-internal fn ask<K: SortKey, Item: Owned, E>(
-  source: Size,
-  request: Request<K>,
-  fetch: fn(Size, Request<K>) -> List<Item> fails E,
-) -> List<Item> fails E {
-  fetch(source, request)
 }
 
 // Starts on the page that lies next to a cursor, in sources that are numbered from 0. Answer each
@@ -164,7 +159,7 @@ pub fn Pager.merged_scan(
   }
 
   var merged = @scan(direction, cursor)
-  if source_count == 0 { merged.progress = :exhausted }
+  if source_count == 0 { merged.mark_exhausted() }
   due = DueSources.all(source_count)
   MergedScan { merged, due, waiting: Heap(), source_count: proof_only(source_count) }
 }
@@ -209,7 +204,7 @@ pub fn MergedScan.supply(edit self, source: Size, take rows: List<Item>) fails B
   }
 
   claim if succeeds and (old self).can_move() { @can_move() }
-  claim if succeeds and @merged.passed.size == 0 and @merged.progress is not :exhausted {
+  claim if succeeds and @merged.passed.size == 0 and not @merged.is_exhausted {
     old @merged.passed.size == 0 and @due.items.size == old @due.items.size - 1
   }
 
@@ -225,9 +220,9 @@ pub fn MergedScan.supply(edit self, source: Size, take rows: List<Item>) fails B
   proof first_copies_stay(@merged.pager, @merged.passed, @answers, answer)
 
   @due.remove(source)
-  if @merged.fetches_left is some(left) { @merged.fetches_left = left - 1 }
-  has_ended = if @merged.pager.fills_answers { rows.size < request.limit } else { rows.is_empty() }
-  hold(edit @waiting, request.direction, source, rows, keys, has_ended)
+  @merged.spend_fetch()
+  is_final = @merged.pager.is_final_answer(request, rows.size)
+  hold(edit @waiting, request.direction, source, rows, keys, is_final)
   @answers = proof_only(@answers + [answer])
 
   // This source will be asked for whatever its answer left out, and the others still will be.
@@ -247,29 +242,27 @@ pub fn MergedScan.supply(edit self, source: Size, take rows: List<Item>) fails B
   }
 
   // Requests that are still due may have been sent, so their limit mustn't change.
-  if @due.is_empty() {
-    @merged.limit = min(2 * @merged.limit, @merged.pager.max_limit)
-  }
+  if @due.is_empty() { @merged.grow_limit() }
 
   @advance()
 }
 
 // Moves past every key that the answers have settled, as far as the first match that doesn't fit.
 fn MergedScan.advance(edit self) {
-  proved require @merged.progress is :short
+  proved require @merged.wants_rows()
   claim @is_same_page_as(old self) and identical(@answers, old @answers)
   claim @merged.fetches_left == old @merged.fetches_left
   claim @merged.limit == old @merged.limit
   claim if old @due.items.size > 0 {
     identical(self, old self)
   } else {
-    @merged.passed.size > 0 or @merged.progress is :exhausted
+    @merged.passed.size > 0 or @merged.is_exhausted
   }
 
-  claim @merged.progress is not :short or @due.items.size > 0
+  claim not @merged.wants_rows() or @due.items.size > 0
 
   while @due.is_empty() {
-    invariant @merged.progress is not :exhausted
+    invariant not @merged.is_exhausted
     invariant @waits_in_order()
     invariant @holds_the_rest()
     invariant @will_ask_for_the_rest()
@@ -277,7 +270,7 @@ fn MergedScan.advance(edit self) {
 
     spec earlier = @merged
     first = pop_copies(edit @waiting, @merged.direction, edit @due, @merged.fetches_left) else {
-      @merged.progress = :exhausted
+      @merged.mark_exhausted()
       return
     }
 
@@ -304,12 +297,12 @@ fn hold<Item: Owned, K: SortKey>(
   source: Size,
   take rows: List<Item>,
   keys: [K],
-  has_ended: Bool,
+  is_final: Bool,
 ) {
   require keys.size == rows.size
   proved require is_walk_heap(waiting, direction)
   claim is_walk_heap(waiting, direction)
-  claim is_added(old waiting.items(), source, old rows, keys, has_ended, waiting.items())
+  claim is_added(old waiting.items(), source, old rows, keys, is_final, waiting.items())
 
   for at, row in take rows {
     invariant is_walk_heap(waiting, direction)
@@ -318,11 +311,11 @@ fn hold<Item: Owned, K: SortKey>(
       source,
       (old rows)[..at],
       keys,
-      has_ended,
+      is_final,
       waiting.items(),
     )
 
-    has_sequel = at == keys.size - 1 and not has_ended
+    has_sequel = at == keys.size - 1 and not is_final
     waiting.push(
       Fetched { row, key: keys[at], source, has_sequel },
       (a, b) => a.comes_before(b, direction),
@@ -391,9 +384,9 @@ pub fn MergedScan.finish(take self) -> Page<Item, K> {
     old @answers,
     result,
   )
-  claim result.is_at_end(merged.direction) == (merged.progress is :exhausted)
+  claim result.is_at_end(merged.direction) == merged.is_exhausted
   claim result.items.size <= merged.pager.page_size
-  claim result.is_cut_short == (merged.progress is :short)
+  claim result.is_cut_short == merged.wants_rows()
 
   @merged.finish()
 }

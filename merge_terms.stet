@@ -18,7 +18,7 @@ internal spec data Merge<Item: Exact, K: SortKey> {
 // Whether `fetch` has given each of these answers.
 internal spec fn were_answered<Item: Owned, K: SortKey>(answers: [Answer<Item, K>]) -> Bool {
   every answer in answers {
-    any ask<K, Item>(source, request, _) returned rows {
+    any call_merged_fetch<K, Item>(source, request, _) returned rows {
       source == answer.source
         and identical(request, answer.request)
         and identical(rows, answer.rows)
@@ -155,7 +155,7 @@ spec fn has_sequel_before<Item: Owned, K: SortKey>(
 // Whether a page with room has a source to ask, and one that hasn't moved can afford to ask them
 // all.
 internal spec fn MergedScan.can_move(self) -> Bool {
-  if @merged.progress is :short {
+  if @merged.wants_rows() {
     @due.items.size > 0
       and (@merged.passed.size > 0
         or if @merged.fetches_left is some(left) { left >= @due.items.size })
@@ -175,19 +175,19 @@ spec fn is_added<Item: Owned, K: SortKey>(
   source: Size,
   rows: [Item],
   keys: [K],
-  has_ended: Bool,
+  is_final: Bool,
   after: [Fetched<Item, K>],
 ) -> Bool {
   rows.size <= keys.size
     and (every each in before { includes(after, each) })
     and (every at in 0..rows.size {
       any each in after {
-        each.is_row(source, rows[at], keys[at], at == keys.size - 1 and not has_ended)
+        each.is_row(source, rows[at], keys[at], at == keys.size - 1 and not is_final)
       }
     })
     and every each in after {
       includes(before, each) or any at in 0..rows.size {
-        each.is_row(source, rows[at], keys[at], at == keys.size - 1 and not has_ended)
+        each.is_row(source, rows[at], keys[at], at == keys.size - 1 and not is_final)
       }
     }
 }
@@ -205,10 +205,10 @@ spec fn is_walk_heap<Item: Owned, K: SortKey>(
 
 // The cursor that a scan's page would lead on from.
 spec fn Scan.onward(self) -> Cursor<K>? {
-  if @progress is :exhausted { none } else { @position }
+  if @is_exhausted { none } else { @position() }
 }
 
-spec fn Scan.is_ahead(self, key: K) -> Bool { @position.leads_to(@direction, key) }
+spec fn Scan.is_ahead(self, key: K) -> Bool { @position().leads_to(@direction, key) }
 
 spec fn Cursor.leads_to(self, direction: Direction, key: K) -> Bool {
   Request { direction, bound: @bound(direction), limit: 1 }.covers(key)

@@ -105,28 +105,28 @@ pub fn Pager.page<Item: Owned, K: SortKey, E>(
   }
 
   // It keeps to its budget, and is only cut short once that's spent.
-  claim if @max_fetches is some(budget) { Request.send.calls.size <= budget }
-  claim if succeeds and result.is_cut_short { @max_fetches == Request.send.calls.size }
+  claim if @max_fetches is some(budget) { call_fetch.calls.size <= budget }
+  claim if succeeds and result.is_cut_short { @max_fetches == call_fetch.calls.size }
 
   // No request is for less than the batch size, or for more unless the ceiling allows it.
-  claim before Request<K>.send<Item>(request, _) { @first_limit <= request.limit <= @max_limit }
+  claim before call_fetch<K, Item>(request, _) { @first_limit <= request.limit <= @max_limit }
 
   var scan = @scan(direction, cursor)
   while scan.request() is some(request) {
     invariant identical(scan.pager, self) and scan.direction == direction
     invariant identical(scan.origin, cursor) and were_fetched<K, Item>(scan.items)
-    invariant scan.has_fetched or scan.fetches_left == @max_fetches
-    invariant if scan.progress is :exhausted {
+    invariant scan.passed.size > 0 or scan.is_exhausted or scan.fetches_left == @max_fetches
+    invariant if scan.is_exhausted {
       got_final_answer<K, Item>(@fills_answers)
     } else {
-      not got_final_answer<K, Item>(@fills_answers) or (@fills_answers and scan.progress is :full)
+      not got_final_answer<K, Item>(@fills_answers) or (@fills_answers and scan.is_full())
     }
 
     invariant if @max_fetches is some(budget) {
-      scan.fetches_left == budget - Request.send.calls.size
+      scan.fetches_left == budget - call_fetch.calls.size
     }
 
-    scan.supply(request.send(fetch))
+    scan.supply(call_fetch(request, fetch))
   }
 
   spec witness = Passed { rows: scan.passed }
@@ -135,12 +135,9 @@ pub fn Pager.page<Item: Owned, K: SortKey, E>(
   page
 }
 
-// Claims can't name a closure's calls, so every fetch goes through here.
-fn Request.send<K: SortKey, Item: Owned, E>(
-  self,
-  fetch: fn(Request<K>) -> List<Item> fails E,
-) -> List<Item> fails E {
-  fetch(self)
+// Whether an answer of this many rows says that its source has no more.
+fn Pager.is_final_answer(self, request: Request<K>, row_count: Size) -> Bool {
+  if @fills_answers { row_count < request.limit } else { row_count == 0 }
 }
 
 internal fn Pager.key_of(self, item: Item) -> K { @functions.key_of(item) }

@@ -4,8 +4,8 @@
 // whether it passes the filter, which stands for any filter.
 import ./keyset {
   Answer, Ascending, BudgetTooSmall, Count, Cursor, Descending, Direction, Merge, MergedScan, Page,
-  Pager, Passed, Request, Scan, SortKey, SourceRequest, ask, got_final_answer, supplied_unasked,
-  were_answered,
+  Pager, Passed, Request, Scan, SortKey, SourceRequest, call_fetch, call_merged_fetch,
+  got_final_answer, supplied_unasked, were_answered,
 }
 
 part proved_merges, proofs/pages, proofs/merged_pages
@@ -202,7 +202,7 @@ pub fn spend_budget(
         next_answer(answers, edit fetches)
       })
 
-      prove fetches == Request.send.calls.size
+      prove fetches == call_fetch.calls.size
       prove got_final_answer<RowKey, Row>(settings.fills_answers)
         == has_ended(settings, answers, fetches, limit)
       page
@@ -213,11 +213,11 @@ pub fn spend_budget(
         invariant if settings.max_fetches is some(budget) { scan.fetches_left == budget - count }
 
         // Only a final answer ends the scan, and one always does unless it overfills the page.
-        invariant if scan.progress is :exhausted {
+        invariant if scan.is_exhausted {
           has_ended(settings, answers, fetches, limit)
         } else {
           not has_ended(settings, answers, fetches, limit)
-            or (settings.fills_answers and scan.progress is :full)
+            or (settings.fills_answers and scan.is_full())
         }
 
         request = scan.request() else break
@@ -539,7 +539,7 @@ pub fn walk_to_the_end(
 // Answers the scan's request, if it has one.
 fn fetch(edit scan: Scan<Row, RowKey>, source: [Row], cap: Count?) {
   spec direction = old scan.direction
-  spec from = old scan.position
+  spec from = (old scan).position()
   proved require is_ordered(:forward, source) and has_sample_key(scan.pager)
   claim succeeds
   claim identical(scan.pager, old scan.pager) and scan.direction == direction
@@ -550,10 +550,10 @@ fn fetch(edit scan: Scan<Row, RowKey>, source: [Row], cap: Count?) {
   request = scan.request() else return
   rows = answer(request, source, cap)
   scan.supply(copy rows)
-  prove if scan.progress is not :exhausted {
+  prove if not scan.is_exhausted {
     rows.size > 0
       and is_ahead(from, direction, key_of(rows[0]))
-      and not is_ahead(scan.position, direction, key_of(rows[0]))
+      and not is_ahead(scan.position(), direction, key_of(rows[0]))
   }
 }
 
@@ -691,12 +691,12 @@ spec fn keeps_promise(fills_answers: Bool, caps: [Count]) -> Bool {
 }
 
 spec fn will_reach(scan: Scan<Row, RowKey>, key: RowKey) -> Bool {
-  scan.progress is not :exhausted and is_ahead(scan.position, scan.direction, key)
+  not scan.is_exhausted and is_ahead(scan.position(), scan.direction, key)
 }
 
 spec fn work_left(scan: Scan<Row, RowKey>, source: [Row]) -> Int {
-  if scan.progress is :exhausted { return 0 }
-  1 + source.count(row => is_ahead(scan.position, scan.direction, key_of(row)))
+  if scan.is_exhausted { return 0 }
+  1 + source.count(row => is_ahead(scan.position(), scan.direction, key_of(row)))
 }
 
 // The order is strict, so no two rows have the same key.

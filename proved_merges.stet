@@ -191,7 +191,7 @@ pub fn spend_merged_budget(
         source_count,
         (_, _) => next_answer(answers, edit fetches),
       )
-      prove fetches == ask.calls.size
+      prove fetches == call_merged_fetch.calls.size
       page
     }
     :scan(picks) => {

@@ -92,3 +92,20 @@ pub fn Request.select<K: SortKey, Item: Copy>(
     }
   }
 }
+
+// Claims can't name a closure's calls, so they name these instead. `Pager.page` has to make every
+// fetch through the first, and `Pager.merged_page` through the second.
+internal fn call_fetch<K: SortKey, Item: Owned, E>(
+  request: Request<K>,
+  fetch: fn(Request<K>) -> List<Item> fails E,
+) -> List<Item> fails E {
+  fetch(request)
+}
+
+internal fn call_merged_fetch<K: SortKey, Item: Owned, E>(
+  source: Size,
+  request: Request<K>,
+  fetch: fn(Size, Request<K>) -> List<Item> fails E,
+) -> List<Item> fails E {
+  fetch(source, request)
+}

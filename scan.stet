@@ -1,22 +1,25 @@
 // Builds one page, from the rows that it's handed. It does no fetching of its own.
+//
+// A MergedScan follows the same rules by calling the same methods, so only this file changes a
+// Scan's fields.
 
 part of keyset
-
-internal type Progress = short | full | exhausted
 
 pub type Scan<Item: Owned, K: SortKey> {
   internal readonly pager: Pager<Item, K>,
   internal readonly direction: Direction,
-  began_outside: Bool,
 
-  // The scan has dealt with the rows between these two cursors.
-  near_edge: Cursor<K>,
-  internal readonly position: Cursor<K>,
+  // The cursor that it began from.
+  internal readonly origin: Cursor<K>,
+
+  // This is none until it has passed a row.
+  stretch: Stretch<K>? = none,
 
   // These are in the order that the walk came to them.
   internal readonly items: List<Item> = [],
-  has_fetched: Bool = false,
-  internal readonly progress: Progress = :short,
+
+  // Whether it has passed the last row that there is.
+  internal readonly is_exhausted: Bool = false,
 
   // This counts down, so that it can't overflow. It's none if there's no budget.
   internal readonly fetches_left: Size?,
@@ -24,28 +27,34 @@ pub type Scan<Item: Owned, K: SortKey> {
   // How many rows the current request asks for.
   internal readonly limit: Limit,
 
-  // The cursor that it began from, and the rows that it has dealt with since, matching or not.
-  internal readonly origin: ProofOnly<Cursor<K>>,
+  // The rows that it has dealt with, matching or not.
   internal readonly passed: ProofOnly<List<Item>> = proof_only([]),
 }
-  // It holds the matches among the rows that it has passed, and its edges lie just outside them.
+  // It holds the matches among the rows that it has passed, and the keys at their two ends.
   claim @pager.runs_from(@origin, @direction, @passed)
   claim identical(@items, @passed.filter(row => @pager.matches(row)))
-  claim identical(@near_edge, @pager.edge_behind(@origin, @direction, @passed))
-  claim identical(@position, @pager.edge_beyond(@origin, @direction, @passed))
-  claim @began_outside == (@origin is :outside)
-  claim if @progress is not :exhausted { @has_fetched == (@passed.size > 0) }
+  claim (@stretch is none) == (@passed.size == 0)
+  claim if @stretch is some(stretch) {
+    identical(stretch.first, @pager.key_of(@passed[0]))
+      and identical(stretch.last, @pager.key_of(@passed[@passed.size - 1]))
+  }
 
-  // A page is never too long, and a scan goes on for as long as the page has room.
+  // A page is never too long.
   claim @items.size <= @pager.page_size
-  claim if @progress is :short { @items.size < @pager.page_size }
-  claim if @progress is :full { @items.size == @pager.page_size }
 
   // Only a pager with a budget counts its fetches.
   claim (@fetches_left is none) == (@pager.max_fetches is none)
 
   // With no ceiling, these are all equal.
   claim @pager.first_limit <= @limit <= @pager.max_limit
+
+// The keys of the first and the last row that a scan has passed.
+type Stretch<K: SortKey> { first: K, last: K }
+
+internal fn Scan.is_full(self) -> Bool { @items.size == @pager.page_size }
+
+// Whether the page has room, and the source may have more.
+internal fn Scan.wants_rows(self) -> Bool { not @is_full() and not @is_exhausted }
 
 // Starts on the page that lies next to a cursor. Answer each `request` with `supply`, and then call
 // `finish`.
@@ -54,32 +63,27 @@ pub fn Pager.scan(self, direction: Direction, cursor: Cursor<K>) -> Scan<Item, K
   claim result.fetches_left == @max_fetches
   claim result.limit == @first_limit
 
-  Scan {
-    pager: self,
-    direction,
-    began_outside: cursor is :outside,
-    near_edge: cursor,
-    position: cursor,
-    fetches_left: @max_fetches,
-    limit: @first_limit,
-    origin: proof_only(cursor),
-  }
+  Scan { pager: self, direction, origin: cursor, fetches_left: @max_fetches, limit: @first_limit }
 }
 
 // Returns the range to fetch next, or none if the page is ready or the budget is spent. It's inline
-// so that `supply` needs no guard to count the budget down.
+// so that `spend_fetch` needs no guard to count the budget down.
 pub inline fn Scan.request(self) -> Request<K>? {
   // A short page is refilled until the source or the budget runs out, and a full one never is.
-  claim (result is none)
-    == (@items.size == @pager.page_size or @progress is :exhausted or @fetches_left == 0)
+  claim (result is none) == (@items.size == @pager.page_size or @is_exhausted or @fetches_left == 0)
 
   // It asks for the user's batch size, or for more if a ceiling allows that.
   claim if result is some(request) {
     request.limit == @limit and @pager.first_limit <= request.limit <= @pager.max_limit
   }
 
-  if @progress is not :short or @fetches_left == 0 { return none }
-  Request { direction: @direction, bound: @position.bound(@direction), limit: @limit }
+  if not @wants_rows() or @fetches_left == 0 { return none }
+  bound: Bound<K> = match @stretch {
+    none => @origin.bound(@direction)
+    some(stretch) => :excluding(stretch.last)
+  }
+
+  Request { direction: @direction, bound, limit: @limit }
 }
 
 // Takes the source's answer to the current request. An answer that's refused changes nothing, so
@@ -98,71 +102,63 @@ pub fn Scan.supply(edit self, take rows: List<Item>) fails BadAnswer {
   keys = @pager.keys_of(rows)
   request.check(keys)
 
-  // The cursor that the scan began from won't do as an edge, since it may be `:outside`.
-  if not @has_fetched and keys.first() is some(first) {
-    @near_edge = just_past(first, @direction.opposite())
-  }
-
-  @has_fetched = true
-  if @fetches_left is some(left) { @fetches_left = left - 1 }
-  @limit = min(2 * @limit, @pager.max_limit)
-  is_exhausted = if @pager.fills_answers { rows.size < request.limit } else { rows.is_empty() }
+  @spend_fetch()
+  @grow_limit()
+  is_final = @pager.is_final_answer(request, rows.size)
   for at, row in take rows {
     invariant identical(@passed, old @passed + (old rows)[..at])
     invariant identical(@items, old @items + (old rows)[..at].filter(each => @pager.matches(each)))
     invariant identical(
-      @position,
-      if at == 0 { old @position } else { just_past(keys[at - 1], @direction) },
+      @position(),
+      if at == 0 { (old self).position() } else { just_past(keys[at - 1], @direction) },
     )
 
-    if @pager.matches(row) {
-      // The position stays short of a match that doesn't fit, so the next page fetches it again.
-      if @items.size == @pager.page_size {
-        @progress = :full
-        return
-      }
-
-      @items.push(row)
-    }
-
-    @position = just_past(keys[at], @direction)
-    @passed = proof_only(@passed + [(old rows)[at]])
+    if not @pass(row, keys[at]) { return }
   }
 
-  if is_exhausted {
-    @progress = :exhausted
-  } else if @items.size == @pager.page_size {
-    @progress = :full
-  }
+  if is_final { @mark_exhausted() }
 }
 
-// Moves past one row, for a MergedScan. It returns false, and stays where it is, if the row is a
-// match that doesn't fit.
+// Counts an accepted answer against the budget, whatever its request's limit was.
+inline fn Scan.spend_fetch(edit self) {
+  require @fetches_left != 0
+
+  if @fetches_left is some(left) { @fetches_left = left - 1 }
+}
+
+// Doubles the limit of the requests to come, as far as the ceiling allows.
+fn Scan.grow_limit(edit self) { @limit = min(2 * @limit, @pager.max_limit) }
+
+// Records that the scan has passed the last row that there is.
+fn Scan.mark_exhausted(edit self) { @is_exhausted = true }
+
+// Moves past one row, and keeps it if it matches. If it's a match that doesn't fit, this returns
+// false and stays short of it, so that the next page fetches it again.
 fn Scan.pass(edit self, take row: Item, take key: K) -> Bool {
-  proved require identical(key, @pager.key_of(row))
-    and @is_ahead(key)
-    and @progress is not :exhausted
+  proved require identical(key, @pager.key_of(row)) and @is_ahead(key) and not @is_exhausted
   claim identical(@pager, old @pager) and @direction == old @direction
   claim identical(@origin, old @origin) and @fetches_left == old @fetches_left
-  claim @progress is not :exhausted
+  claim not @is_exhausted
   claim @limit == old @limit
   claim if result {
     identical(@passed, old @passed + [old row])
-      and identical(@position, just_past(old key, @direction))
+      and identical(@position(), just_past(old key, @direction))
   } else {
-    identical(self, old self) and @progress is :full
+    identical(self, old self) and @is_full()
   }
 
   spec passed = @passed + [row]
   if @pager.matches(row) {
-    if @items.size == @pager.page_size { return false }
+    if @is_full() { return false }
     @items.push(row)
-    if @items.size == @pager.page_size { @progress = :full }
   }
 
-  if not @has_fetched { @near_edge = just_past(key, @direction.opposite()) }
-  @has_fetched = true
-  @position = just_past(key, @direction)
+  if edit @stretch is some(stretch) {
+    stretch.last = key
+  } else {
+    @stretch = Stretch { first: key, last: key }
+  }
+
   @passed = proof_only(passed)
   true
 }
@@ -180,19 +176,19 @@ pub spec fn Scan.follows(self, earlier: Scan<Item, K>, rows: [Item], count: Int)
     and @direction == earlier.direction
     and identical(@origin, earlier.origin)
     and identical(@passed, earlier.passed + rows[..count])
-    and (count == rows.size or @progress is :full)
+    and (count == rows.size or @is_full())
     and (if earlier.fetches_left is some(left) { @fetches_left == left - 1 })
     and @limit == min(2 * earlier.limit, @pager.max_limit)
     and identical(@items, earlier.items + rows[..count].filter(row => @pager.matches(row)))
     and identical(
-      @position,
+      @position(),
       if count == 0 {
-        earlier.position
+        earlier.position()
       } else {
         just_past(@pager.key_of(rows[count - 1]), @direction)
       },
     )
-    and (@progress is :exhausted)
+    and @is_exhausted
       == (rows.size == 0
         or (@pager.fills_answers and count == rows.size and rows.size < earlier.limit))
 }
@@ -204,29 +200,39 @@ pub fn Scan.finish(take self) -> Page<Item, K> {
   claim (old @pager).is_page_of(old @origin, old @direction, old @passed, result)
 
   // A page is short only at the source's end, or if it says that it was cut short.
-  claim result.is_cut_short
-    == (result.items.size < old @pager.page_size and old @progress is not :exhausted)
+  claim result.is_cut_short == (result.items.size < old @pager.page_size and not old @is_exhausted)
 
-  is_exhausted = @progress is :exhausted
-  is_cut_short = @progress is :short
+  began_outside = @origin is :outside
+  is_cut_short = @wants_rows()
+
+  // The origin is only an edge if no row was passed, since it may be `:outside`.
+  (first, last): (K?, K?) = if take @stretch is some(stretch) {
+    (stretch.first, stretch.last)
+  } else {
+    (none, none)
+  }
+
+  behind = if take first is some(key) { just_past(key, @direction.opposite()) } else { @origin }
+  beyond = if take last is some(key) { just_past(key, @direction) } else { @origin }
+
   var items = take @items
   match @direction {
     :forward => Page {
       items,
-      start: @near_edge,
-      end: @position,
-      is_first: @began_outside,
-      is_last: is_exhausted,
+      start: behind,
+      end: beyond,
+      is_first: began_outside,
+      is_last: @is_exhausted,
       is_cut_short,
     }
     :backward => {
       items.reverse()
       Page {
         items,
-        start: @position,
-        end: @near_edge,
-        is_first: is_exhausted,
-        is_last: @began_outside,
+        start: beyond,
+        end: behind,
+        is_first: @is_exhausted,
+        is_last: began_outside,
         is_cut_short,
       }
     }

@@ -8,7 +8,7 @@ internal spec data Passed<Item: Exact> { rows: List<Item> }
 // Whether each of these rows was in an answer that `fetch` has given.
 spec fn were_fetched<K: SortKey, Item: Owned>(rows: [Item]) -> Bool {
   every row in rows {
-    any Request<K>.send<Item>(_, _) returned answer {
+    any call_fetch<K, Item>(_, _) returned answer {
       any each in answer { identical(each, row) }
     }
   }
@@ -16,7 +16,7 @@ spec fn were_fetched<K: SortKey, Item: Owned>(rows: [Item]) -> Bool {
 
 // Whether an answer that `fetch` has given was empty, or with the promise, short of its limit.
 internal spec fn got_final_answer<K: SortKey, Item: Owned>(fills_answers: Bool) -> Bool {
-  any Request<K>.send<Item>(request, _) returned answer {
+  any call_fetch<K, Item>(request, _) returned answer {
     answer.size < if fills_answers { request.limit } else { 1 }
   }
 }
@@ -75,4 +75,9 @@ spec fn Pager.edge_beyond(
   rows: [Item],
 ) -> Cursor<K> {
   if rows.size == 0 { cursor } else { just_past(@key_of(rows[rows.size - 1]), direction) }
+}
+
+// The gap that a scan has come to.
+internal spec fn Scan.position(self) -> Cursor<K> {
+  if @stretch is some(stretch) { just_past(stretch.last, @direction) } else { @origin }
 }

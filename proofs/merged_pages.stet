@@ -27,7 +27,7 @@ fn call_merged_page(
     sources.histories.size,
     (source, request) => sources.fetch(source, request),
   )
-  prove every ask<RowKey, Row>(source, request, _) returned rows {
+  prove every call_merged_fetch<RowKey, Row>(source, request, _) returned rows {
     is_correct(histories, is_uncapped, source, request, rows)
   }
 
@@ -70,7 +70,7 @@ fn run_merged_scan(
     invariant identical(scan.merged.pager, pager) and scan.merged.direction == direction
     invariant scan.can_move() and are_correct(histories, is_uncapped, scan.answers)
     invariant scan.merged.passed.size > 0
-      or scan.merged.progress is :exhausted
+      or scan.merged.is_exhausted
       or scan.due.items.size + count == histories.size
 
     requests = scan.requests()
@@ -209,5 +209,5 @@ spec fn is_correct(
 // What's known of `merged_page` comes from its calls of `fetch`. A caller can only build on such a
 // fact if its claim names those calls, so the claims that pass it on begin with this.
 spec fn asks_only_sources(source_count: Int) -> Bool {
-  every ask<RowKey, Row>(source, _, _) returned _ { source < source_count }
+  every call_merged_fetch<RowKey, Row>(source, _, _) returned _ { source < source_count }
 }

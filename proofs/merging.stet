@@ -25,8 +25,8 @@ proof fn no_row_is_skipped<Item: Owned, K: SortKey>(
 
   require identical(earlier.pager, pager) and earlier.direction == direction
   require identical(scan.passed, earlier.passed + [next])
-  require identical(scan.position, just_past(pager.key_of(next), direction))
-  require pager.skips_no_row(earlier.passed, answers, earlier.position, direction)
+  require identical(scan.position(), just_past(pager.key_of(next), direction))
+  require pager.skips_no_row(earlier.passed, answers, earlier.position(), direction)
   require every answer in answers {
     every row in answer.rows {
       if earlier.is_ahead(pager.key_of(row)) {
@@ -35,7 +35,7 @@ proof fn no_row_is_skipped<Item: Owned, K: SortKey>(
     }
   }
 
-  claim pager.skips_no_row(scan.passed, answers, scan.position, direction)
+  claim pager.skips_no_row(scan.passed, answers, scan.position(), direction)
 
   // The keys that had been passed still are.
   prove every key: K {

@@ -83,7 +83,7 @@ fn run_scan(
 
   var scan = pager.scan(direction, cursor)
   for count in 0..most {
-    invariant count == 0 or scan.passed.size > 0 or scan.progress is :exhausted
+    invariant count == 0 or scan.passed.size > 0 or scan.is_exhausted
     invariant count > 0 or scan.request() is not none
     invariant every row in scan.passed { was_in(states, row) }
     invariant every key: RowKey {
