@@ -4,6 +4,10 @@ part of keyset
 
 // This is a doubly linked list of source numbers. So any source can be found and removed in
 // constant time, and listing the due ones doesn't pass over the rest.
+//
+// The list is in the order that its sources were added, which is also lowest first. A walk only
+// moves while none is due, so they all fall due at one key, and `pop_copies` comes to that key's
+// copies lowest source first.
 internal type DueSources {
   // These have an entry for each source. One list of records would be slower to walk.
   standings: List<Standing>,
@@ -28,12 +32,12 @@ internal type DueSources {
   }
 
   claim every at, source in @items {
-    @standings[source] == if at < @asked_count { :asked } else { :over_budget }
+    @standings[source] == if at < @asked_count { :asked } else { :unasked }
   }
 
   claim every source, standing in @standings { standing is :not_due or @items.has(source) }
 
-type Standing = not_due | asked | over_budget
+type Standing = not_due | asked | unasked
 
 // A source's number, or `nowhere` beyond either end of the list.
 type Link = Int where nowhere <= it <= Size.largest()
@@ -48,7 +52,7 @@ fn link_within(source: Size, count: Size) -> Link {
 fn DueSources.all(count: Size) -> DueSources {
   claim result.items.size == count
     and result.asked_count == count
-    and result.standings.size == count
+    and result.source_count() == count
   claim every source in 0..count { result.items[source] == source }
 
   spec sources = List<Size>.filled_by(count, source => source)
@@ -69,6 +73,13 @@ inline fn DueSources.is_empty(self) -> Bool {
   @first == nowhere
 }
 
+// Returns the lowest source that's due, or none if none is.
+fn DueSources.lowest(self) -> Size? {
+  claim result == @items.first()
+
+  Size.of(@first)
+}
+
 // It's inline so that `remove` needs no guard.
 inline fn DueSources.is_asked(self, source: Size) -> Bool {
   claim result == any at in 0..@asked_count { @items[at] == source }
@@ -76,7 +87,7 @@ inline fn DueSources.is_asked(self, source: Size) -> Bool {
   @asked_count > 0 and source < @standings.size and @standings[source] is :asked
 }
 
-// Returns a request for each source that's asked, in the order that they fell due.
+// Returns a request for each source that's asked, lowest first.
 fn DueSources.requests<K: SortKey>(self, request: Request<K>) -> List<SourceRequest<K>> {
   claim result.size == @asked_count
   claim every at, each in result {
@@ -100,22 +111,14 @@ fn DueSources.requests<K: SortKey>(self, request: Request<K>) -> List<SourceRequ
   requests
 }
 
-// Puts a source last, unless it's due already. It's asked if the budget has a request left for it.
-fn DueSources.add(edit self, source: Size, fetches_left: Size?) {
-  proved require source < @standings.size and @keeps_to(fetches_left)
-  claim @standings.size == old @standings.size and @keeps_to(fetches_left)
+// Puts a source last, unless it's due already. It isn't asked until `ask_within` is called.
+fn DueSources.add(edit self, source: Size) {
+  proved require source < @source_count()
+  claim @source_count() == (old self).source_count() and @asked_count == old @asked_count
   claim @items == if (old @items).has(source) { old @items } else { old @items + [source] }
 
   if @standings.get(source) is not some(:not_due) { return }
-  proof pigeonhole_in_range(@items + [source], each => each, 0, @standings.size)
-
-  if @asked_count < (fetches_left else @standings.size) {
-    @standings[source] = :asked
-    @asked_count += 1
-  } else {
-    @standings[source] = :over_budget
-  }
-
+  @standings[source] = :unasked
   @earlier[source] = @last
   @later[source] = nowhere
   if edit @later.get(@last) is some(link) { link = source } else { @first = source }
@@ -123,10 +126,34 @@ fn DueSources.add(edit self, source: Size, fetches_left: Size?) {
   @items = proof_only(@items + [source])
 }
 
+// Asks the sources that have just fallen due, or as many of the lowest as the budget has left.
+fn DueSources.ask_within(edit self, fetches_left: Size?) {
+  proved require @asked_count == 0
+  claim @keeps_to(fetches_left)
+  claim @source_count() == (old self).source_count() and @items == old @items
+
+  proof pigeonhole_in_range(@items, each => each, 0, @standings.size)
+  most = fetches_left else @standings.size
+  var source: Link = @first
+  while @asked_count < most and @later.get(source) is some(next) {
+    invariant source == @link_to(@asked_count) and @asked_count <= min(most, @items.size)
+    invariant every at, each in @items {
+      @standings[each] == if at < @asked_count { :asked } else { :unasked }
+    }
+
+    invariant every each, standing in @standings { standing is :not_due or @items.has(each) }
+    decreases most - @asked_count
+
+    @standings[source] = :asked
+    @asked_count += 1
+    source = next
+  }
+}
+
 // Removes a source that has answered. The others keep their order.
 fn DueSources.remove(edit self, source: Size) {
   require @is_asked(source)
-  claim @standings.size == old @standings.size
+  claim @source_count() == (old self).source_count()
   claim @items.size == old @items.size - 1 and @asked_count == old @asked_count - 1
   claim every each in old @items { each == source or @items.has(each) }
   claim every each in @items { each != source and (old @items).has(each) }
@@ -140,6 +167,9 @@ fn DueSources.remove(edit self, source: Size) {
   @asked_count -= 1
   @items = proof_only(@items.without(place))
 }
+
+// How many sources there are, due or not.
+spec fn DueSources.source_count(self) -> Int { @standings.size }
 
 spec fn DueSources.link_to(self, at: Int) -> Int {
   if 0 <= at < @items.size { @items[at] } else { nowhere }

@@ -29,7 +29,7 @@ pub type MergedScan<Item: Owned, K: SortKey> {
   // This is handed the merged rows, as if they came from one source. It has the page's budget.
   internal readonly merged: Scan<Item, K>,
 
-  // The sources that haven't ended, and have no rows waiting. The lowest is first.
+  // The sources that haven't ended, and have no rows waiting.
   internal readonly due: DueSources,
 
   // The rows that have been fetched, and that the walk hasn't moved past.
@@ -51,7 +51,7 @@ pub type MergedScan<Item: Owned, K: SortKey> {
   )
 
   claim every row in @merged.passed { not @merged.is_ahead(@merged.pager.key_of(row)) }
-  claim @due.standings.size == @source_count
+  claim @due.source_count() == @source_count
 
   // If more sources are due than the budget has left, only the lowest are asked.
   claim @due.keeps_to(@merged.fetches_left)
@@ -114,7 +114,7 @@ pub fn Pager.merged_page<Item: Owned, K: SortKey, E>(
   }
 
   var scan = @merged_scan(direction, cursor, source_count)
-  while scan.merged.request() is some(request) and not scan.due.is_empty() {
+  while scan.merged.request() is some(request) and scan.due.lowest() is some(source) {
     invariant identical(scan.merged.pager, self) and scan.merged.direction == direction
     invariant identical(scan.merged.origin, cursor) and scan.source_count == source_count
     invariant scan.can_move()
@@ -123,7 +123,6 @@ pub fn Pager.merged_page<Item: Owned, K: SortKey, E>(
       scan.merged.fetches_left == budget - call_merged_fetch.calls.size
     }
 
-    source = scan.due.first
     scan.supply(source, call_merged_fetch(source, request, fetch))
   }
 
@@ -213,63 +212,47 @@ pub fn MergedScan.supply(edit self, source: Size, take rows: List<Item>) fails B
   keys = @merged.pager.keys_of(rows)
   request.check(keys) catch problem { fail BadSourceAnswer { source, problem } }
 
-  // The new rows are all ahead of the walk, so none is an earlier copy of one that it has passed.
-  spec answer = Answer { source, request, rows }
-  prove every key in keys { request.covers(key) }
-  prove every row in @merged.passed { not @merged.pager.has_key(rows, @merged.pager.key_of(row)) }
-  proof first_copies_stay(@merged.pager, @merged.passed, @answers, answer)
-
   @due.remove(source)
   @merged.spend_fetch()
   is_final = @merged.pager.is_final_answer(request, rows.size)
   hold(edit @waiting, request.direction, source, rows, keys, is_final)
+
+  // For the proof: the new rows are all ahead of the walk, so none is a copy of one that it passed.
+  spec answer = Answer { source, request, rows: old rows }
   @answers = proof_only(@answers + [answer])
-
-  // This source will be asked for whatever its answer left out, and the others still will be.
-  prove every key: K {
-    if @merged.is_ahead(key) {
-      @merged.pager.spans(answer, key)
-        or has_sequel_before(@waiting, source, key, request.direction)
-    }
+  prove every key in keys { request.covers(key) }
+  prove every row in @merged.passed {
+    not @merged.pager.has_key(old rows, @merged.pager.key_of(row))
   }
 
-  prove every other in 0..@source_count {
-    every key: K {
-      if has_sequel_before(old @waiting, other, key, request.direction) {
-        has_sequel_before(@waiting, other, key, request.direction)
-      }
-    }
-  }
+  proof answer_is_held(old self, answer, keys, is_final, @waiting)
 
   // Requests that are still due may have been sent, so their limit mustn't change.
-  if @due.is_empty() { @merged.grow_limit() }
-
-  @advance()
+  if @due.is_empty() {
+    @merged.grow_limit()
+    @advance()
+  }
 }
 
 // Moves past every key that the answers have settled, as far as the first match that doesn't fit.
+// Then it asks any sources that have fallen due.
 fn MergedScan.advance(edit self) {
-  proved require @merged.wants_rows()
+  proved require @merged.wants_rows() and @due.items.size == 0
   claim @is_same_page_as(old self) and identical(@answers, old @answers)
   claim @merged.fetches_left == old @merged.fetches_left
   claim @merged.limit == old @merged.limit
-  claim if old @due.items.size > 0 {
-    identical(self, old self)
-  } else {
-    @merged.passed.size > 0 or @merged.is_exhausted
-  }
-
+  claim @merged.passed.size > 0 or @merged.is_exhausted
   claim not @merged.wants_rows() or @due.items.size > 0
 
   while @due.is_empty() {
-    invariant not @merged.is_exhausted
+    invariant not @merged.is_exhausted and @due.asked_count == 0
     invariant @waits_in_order()
     invariant @holds_the_rest()
     invariant @will_ask_for_the_rest()
     decreases @waiting.size
 
     spec earlier = @merged
-    first = pop_copies(edit @waiting, @merged.direction, edit @due, @merged.fetches_left) else {
+    first = pop_copies(edit @waiting, @merged.direction, edit @due) else {
       @merged.mark_exhausted()
       return
     }
@@ -283,11 +266,13 @@ fn MergedScan.advance(edit self) {
     }
 
     spec next = first
-    if not @merged.pass(first.row, first.key) { return }
+    if not @merged.pass(first.row, first.key) { break }
 
     // So passing it skips none.
     proof no_row_is_skipped(earlier, @merged, @answers, next.row)
   }
+
+  @due.ask_within(@merged.fetches_left)
 }
 
 // Adds an answer's rows to those that are waiting.
@@ -324,18 +309,17 @@ fn hold<Item: Owned, K: SortKey>(
 }
 
 // Removes every copy of the next item, and returns the one that counts. Each source that this
-// leaves with no rows, and that hasn't ended, becomes due.
+// leaves with no rows, and that hasn't ended, falls due, lowest first.
 fn pop_copies<Item: Owned, K: SortKey>(
   edit waiting: Heap<Fetched<Item, K>>,
   direction: Direction,
   edit due: DueSources,
-  fetches_left: Size?,
 ) -> Fetched<Item, K>? {
-  proved require is_walk_heap(waiting, direction) and due.keeps_to(fetches_left)
-  proved require every each in waiting.items() { each.source < due.standings.size }
+  proved require is_walk_heap(waiting, direction)
+  proved require every each in waiting.items() { each.source < due.source_count() }
   claim is_walk_heap(waiting, direction)
   claim (result is none) == (old waiting.size == 0)
-  claim due.standings.size == old due.standings.size and due.keeps_to(fetches_left)
+  claim due.source_count() == (old due).source_count() and due.asked_count == old due.asked_count
   claim if result is none { identical(waiting, old waiting) and identical(due, old due) }
   claim if result is not none { waiting.size < old waiting.size }
   claim if result is some(first) {
@@ -352,7 +336,7 @@ fn pop_copies<Item: Owned, K: SortKey>(
   }
 
   first = try waiting.pop((a, b) => a.comes_before(b, direction))
-  if first.has_sequel { due.add(first.source, fetches_left) }
+  if first.has_sequel { due.add(first.source) }
   while waiting.peek() is some(next) and not direction.meets_first(first.key, next.key) {
     invariant is_walk_heap(waiting, direction)
     invariant every each in waiting.items() { includes(old waiting.items(), each) }
@@ -362,9 +346,10 @@ fn pop_copies<Item: Owned, K: SortKey>(
           and (not each.has_sequel or due.items.has(each.source)))
     }
 
-    invariant due.standings.size == old due.standings.size and due.keeps_to(fetches_left)
+    invariant due.source_count() == (old due).source_count()
+      and due.asked_count == old due.asked_count
 
-    if next.has_sequel { due.add(next.source, fetches_left) }
+    if next.has_sequel { due.add(next.source) }
     _ = waiting.pop((a, b) => a.comes_before(b, direction))
   }
 
