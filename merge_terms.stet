@@ -1,4 +1,5 @@
-// The terms that the claims on MergedScan are stated in. None of this is compiled.
+// The terms that only the claims on merging are stated in. They build on those in terms.stet. None
+// of this is compiled.
 
 part of keyset
 
@@ -206,12 +207,6 @@ spec fn is_walk_heap<Item: Owned, K: SortKey>(
 // The cursor that a scan's page would lead on from.
 spec fn Scan.onward(self) -> Cursor<K>? {
   if @is_exhausted { none } else { @position() }
-}
-
-spec fn Scan.is_ahead(self, key: K) -> Bool { @position().leads_to(@direction, key) }
-
-spec fn Cursor.leads_to(self, direction: Direction, key: K) -> Bool {
-  Request { direction, bound: @bound(direction), limit: 1 }.covers(key)
 }
 
 spec fn is_led_to<K: SortKey>(onward: Cursor<K>?, direction: Direction, key: K) -> Bool {

@@ -50,11 +50,9 @@ spec fn Page.is_at_end(self, direction: Direction) -> Bool {
 
 // Whether the rows begin ahead of the cursor, and each is strictly further on than the last.
 spec fn Pager.runs_from(self, cursor: Cursor<K>, direction: Direction, rows: [Item]) -> Bool {
-  (rows.size == 0
-      or Request { direction, bound: cursor.bound(direction), limit: 1 }.covers(@key_of(rows[0])))
-    and every at in 1..rows.size {
-      direction.meets_first(@key_of(rows[at - 1]), @key_of(rows[at]))
-    }
+  (rows.size == 0 or cursor.leads_to(direction, @key_of(rows[0]))) and every at in 1..rows.size {
+    direction.meets_first(@key_of(rows[at - 1]), @key_of(rows[at]))
+  }
 }
 
 // The edge that a page leads back from.
@@ -80,4 +78,12 @@ spec fn Pager.edge_beyond(
 // The gap that a scan has come to.
 internal spec fn Scan.position(self) -> Cursor<K> {
   if @stretch is some(stretch) { just_past(stretch.last, @direction) } else { @origin }
+}
+
+// Whether a scan has yet to pass a key.
+spec fn Scan.is_ahead(self, key: K) -> Bool { @position().leads_to(@direction, key) }
+
+// Whether a walk from this cursor would come to a key.
+spec fn Cursor.leads_to(self, direction: Direction, key: K) -> Bool {
+  Request { direction, bound: @bound(direction), limit: 1 }.covers(key)
 }
