@@ -278,7 +278,7 @@ A *correct* source has no two rows with one key, and answers as `request.select`
 
 **Tokens:** a cursor comes back from its token. That's proved for the sample key, and for one key of three parts and one of four that each have a text. Those two are also proved to sort by the first part that differs.
 
-**With several sources,** the laws in proved_merges.stet hold for the same listing and pagers, and any number of sources. Each page may come from `merged_page`, or from a scan that's answered in any order and finished at any point. Unless a line says otherwise, each source is correct, and may change between any two fetches.
+**With several sources,** the laws in laws/several_sources.stet hold for the same listing and pagers, and any number of sources. Each page may come from `merged_page`, or from a scan that's answered in any order and finished at any point. Unless a line says otherwise, each source is correct, and may change between any two fetches.
 - Wherever a walk stops, it has seen no key twice or out of order, and nothing that didn't match, was never there or was behind its first cursor. If a source has a key for the whole walk, no copy from a higher-numbered source is shown.
 - A walk skips no item ahead of its first cursor that stays in one source, keeps its key and keeps matching, so long as any copies in lower-numbered sources match too.
 - If no source changes, the joined pages are exactly the matches between the first cursor and where the walk stopped, in order, taking each key's copy from the lowest-numbered source. So a whole walk shows the same items with a ceiling as without.

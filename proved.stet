@@ -8,7 +8,7 @@ import ./keyset {
   got_final_answer, supplied_unasked, were_answered,
 }
 
-part proved_merges, proofs/pages, proofs/merged_pages
+part laws/several_sources, laws/proofs/pages, laws/proofs/merged_pages
 
 pub data Row { rank: Int, id: Int, is_wanted: Bool, contents: Int }
 pub type RowKey = (Descending<Int>, Ascending<Int>)
