@@ -184,30 +184,3 @@ spec fn are_correct(
     is_correct(histories, is_uncapped, each.source, each.request, each.rows)
   }
 }
-
-// Whether an answer has only its source's rows, and leaves out no key that stays, unless that's
-// beyond its last row.
-spec fn is_correct(
-  histories: [History],
-  is_uncapped: Bool,
-  source: Int,
-  request: Request<RowKey>,
-  rows: [Row],
-) -> Bool {
-  0 <= source < histories.size
-    and (every row in rows { was_in(histories[source], row) })
-    and every key: RowKey {
-      if stays(:left_out, histories[source], key) and request.covers(key) {
-        has_match(:left_out, rows, key)
-          or (rows.size > 0
-            and (not is_uncapped or rows.size == request.limit)
-            and is_nearer(request.direction, key_of(rows[rows.size - 1]), key))
-      }
-    }
-}
-
-// What's known of `merged_page` comes from its calls of `fetch`. A caller can only build on such a
-// fact if its claim names those calls, so the claims that pass it on begin with this.
-spec fn asks_only_sources(source_count: Int) -> Bool {
-  every call_merged_fetch<RowKey, Row>(source, _, _) returned _ { source < source_count }
-}

@@ -119,29 +119,6 @@ proof fn page_is_sound(
   prove every row in page.items { passed.has(row) and filter.keeps(row) }
 }
 
-// Nothing is on the page, or is led to, that shouldn't be.
-spec fn is_sound(
-  filter: Filter,
-  direction: Direction,
-  cursor: Cursor<RowKey>,
-  page: Page<Row, RowKey>,
-) -> Bool {
-  back = onward(page, direction.opposite())
-  is_ordered(:forward, page.items)
-    and (every row in page.items {
-      filter.keeps(row)
-        and is_ahead(cursor, direction, key_of(row))
-        and not is_ahead(page.end, :forward, key_of(row))
-        and not is_ahead(page.start, :backward, key_of(row))
-    })
-    and (back is none) == (cursor is :outside)
-    and every key: RowKey {
-      (if leads_to(onward(page, direction), direction, key) {
-        is_ahead(cursor, direction, key) and not leads_to(back, direction.opposite(), key)
-      }) and (is_ahead(cursor, direction, key) or leads_to(back, direction.opposite(), key))
-    }
-}
-
 // Nothing that stays is skipped.
 spec fn is_complete(
   filter: Filter,
@@ -175,4 +152,8 @@ spec fn makes_headway(
     :outside => false
     :before(key) | :after(key) => is_between(cursor, next, direction, key)
   }
+}
+
+spec fn will_reach(scan: Scan<Row, RowKey>, key: RowKey) -> Bool {
+  not scan.is_exhausted and is_ahead(scan.position(), scan.direction, key)
 }
