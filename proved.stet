@@ -1,58 +1,22 @@
-// Laws about pages and walks. This file is only here for its proofs, and users can't import it.
-//
-// The laws are about one sample listing: rows by falling rank and then by rising id. Each row says
-// whether it passes the filter, which stands for any filter.
+// Laws about pages and walks through one source. The files under laws/ have the others, and all
+// that the laws are built from. This module is only here for its proofs, and users can't import it.
 import ./keyset {
   Answer, Ascending, BudgetTooSmall, Count, Cursor, Descending, Direction, Merge, MergedScan, Page,
   Pager, Passed, Request, Scan, SortKey, SourceRequest, call_fetch, call_merged_fetch,
   got_final_answer, supplied_unasked, were_answered,
 }
 
-part laws/several_sources, laws/terms, laws/merge_terms
-part laws/proofs/pages, laws/proofs/merged_pages
+// The other laws.
+part laws/several_sources, laws/keys
 
-pub data Row { rank: Int, id: Int, is_wanted: Bool, contents: Int }
-pub type RowKey = (Descending<Int>, Ascending<Int>)
+// The listing and the sources that the laws are about, and the terms that they're stated in.
+part laws/sample, laws/pretend_sources, laws/terms, laws/merge_terms
 
-// What the user passes to `Pager.new`.
-pub data Settings {
-  page_size: Count,
-  filter: Filter,
-  batch_size: Count?,
-  max_fetches: Count?,
-  fills_answers: Bool,
-  batch_ceiling: Count?,
-}
-
-pub type Filter = left_out | is_wanted
-
-// A source whose rows are `states[n]` at its nth fetch, so anything may change between two fetches.
-// Its nth answer has at most `caps[n]` rows, if it has caps. Its last state and cap last for good.
-pub type Source { states: List<List<Row>>, caps: List<Count>, fetches: Size = 0 }
-  claim @states.size > 0
-  claim every state in @states { is_ordered(:forward, state) }
+// Steps that only their proofs need.
+part laws/proofs/pages, laws/proofs/merged_pages, laws/proofs/walks
 
 // The two ways to get a page. The scan is finished early if it wants more than this many fetches.
 pub type Way = page | scan(Size)
-
-// What a walk has seen, and the cursor that it would go on from, unless it reached its last page.
-pub data Walk { rows: List<Row>, onward: Cursor<RowKey>? }
-
-fn key_of(row: Row) -> RowKey { (Descending(row.rank), Ascending(row.id)) }
-fn is_wanted(row: Row) -> Bool { row.is_wanted }
-
-fn pager_for(settings: Settings) -> Pager<Row, RowKey> {
-  claim is_sample(result, settings.filter)
-  claim result.fills_answers == settings.fills_answers
-
-  Settings { page_size, filter, batch_size, max_fetches, fills_answers, batch_ceiling } = settings
-  match filter {
-    :left_out =>
-      Pager(key_of, page_size, none, batch_size, max_fetches, fills_answers, batch_ceiling)
-    :is_wanted =>
-      Pager(key_of, page_size, is_wanted, batch_size, max_fetches, fills_answers, batch_ceiling)
-  }
-}
 
 // Gets one page, with a pager that's made from the user's settings.
 pub fn get_page(
@@ -231,11 +195,6 @@ pub fn spend_budget(
   }
 }
 
-fn next_answer(answers: [List<Row>], edit fetches: Size) -> List<Row> {
-  fetches += 1
-  copy answers.get(fetches - 1) else []
-}
-
 // The other laws are about calls that return. This one gets a page from any answers at all, and
 // rules out every panic but the one for supplying a scan that has no request.
 pub fn page_safely(
@@ -260,32 +219,6 @@ pub fn page_safely(
       scan.finish()
     }
   }
-}
-
-fn Source.fetch(edit self, request: Request<RowKey>) -> List<Row> {
-  claim identical(@states, old @states) and identical(@caps, old @caps)
-  claim is_ordered(request.direction, result)
-  claim every row in result { was_in(@states, row) and request.covers(key_of(row)) }
-  claim every filter: Filter {
-    every key: RowKey {
-      if stays(filter, @states, key) and request.covers(key) {
-        has_match(filter, result, key)
-          or (result.size > 0
-            and (@caps.size > 0 or result.size == request.limit)
-            and is_nearer(request.direction, key_of(result[result.size - 1]), key))
-      }
-    }
-  }
-
-  now = @fetches
-  @fetches += 1
-  answer(request, @states[min(now, @states.size - 1)], cap_at(@caps, now))
-}
-
-fn cap_at(caps: [Count], fetches: Size) -> Count? { caps.get(fetches) else caps.last() }
-
-fn onward(page: Page<Row, RowKey>, direction: Direction) -> Cursor<RowKey>? {
-  if direction is :forward { page.next() } else { page.previous() }
 }
 
 // Walks from a cursor, and gets a page in each of these ways. So it may stop at any page. The rows
@@ -457,32 +390,6 @@ pub fn turn_around(
   all
 }
 
-// Returns all that a cursor leads to, or none if the walk stops short.
-fn rest_of(
-  settings: Settings,
-  ways: [Way],
-  direction: Direction,
-  cursor: Cursor<RowKey>?,
-  rows: [Row],
-  caps: [Count],
-) -> List<Row>? {
-  proved require is_ordered(:forward, rows) and keeps_promise(settings.fills_answers, caps)
-  claim succeeds
-  claim if succeeds and result is some(rest) {
-    is_ordered(:forward, rest)
-      and (every row in rest {
-        rows.has(row) and settings.filter.keeps(row) and leads_to(cursor, direction, key_of(row))
-      })
-      and every row in rows {
-        if settings.filter.keeps(row) and leads_to(cursor, direction, key_of(row)) { rest.has(row) }
-      }
-  }
-
-  origin = cursor else return []
-  done = walk_unchanging(settings, ways, direction, origin, rows, caps)
-  if done.onward is none { done.rows } else { none }
-}
-
 // On an unchanging source, a walk needs at most one page more than there are rows. This returns the
 // cursor that it would go on from.
 pub fn walk_far_enough(
@@ -527,7 +434,7 @@ pub fn walk_to_the_end(
     decreases (work_left(scan, source), if scan.request() is none { 1 } else { 0 })
 
     if scan.request() is not none {
-      fetch(edit scan, source, cap_at(caps, fetches))
+      answer_scan(edit scan, source, cap_at(caps, fetches))
       fetches += 1
     } else {
       page = scan.finish()
@@ -535,85 +442,4 @@ pub fn walk_to_the_end(
       scan = pager.scan(direction, cursor)
     }
   }
-}
-
-// Answers the scan's request, if it has one.
-fn fetch(edit scan: Scan<Row, RowKey>, source: [Row], cap: Count?) {
-  spec direction = old scan.direction
-  spec from = (old scan).position()
-  proved require is_ordered(:forward, source) and has_sample_key(scan.pager)
-  claim succeeds
-  claim identical(scan.pager, old scan.pager) and scan.direction == direction
-  claim if (old scan).request() is not none {
-    work_left(scan, source) < work_left(old scan, source)
-  }
-
-  request = scan.request() else return
-  rows = answer(request, source, cap)
-  scan.supply(copy rows)
-  prove if not scan.is_exhausted {
-    rows.size > 0
-      and is_ahead(from, direction, key_of(rows[0]))
-      and not is_ahead(scan.position(), direction, key_of(rows[0]))
-  }
-}
-
-// What `select` returns is a correct answer, even with a cap on its limit: it has a row if there is
-// any, and leaves out only those that are beyond its last.
-fn answer(request: Request<RowKey>, source: [Row], cap: Count?) -> List<Row> {
-  proved require is_ordered(:forward, source)
-  claim is_ordered(request.direction, result)
-  claim every row in result { source.has(row) and request.covers(key_of(row)) }
-  claim every row in source {
-    if request.covers(key_of(row)) {
-      result.has(row)
-        or (result.size > 0
-          and (cap is not none or result.size == request.limit)
-          and is_nearer(request.direction, key_of(result[result.size - 1]), key_of(row)))
-    }
-  }
-
-  Request { ..request, limit: min(request.limit, cap else request.limit) }.select(source, key_of)
-}
-
-// A cursor comes back from its token.
-pub proof fn token_reads_back(cursor: Cursor<RowKey>, listing: Str) {
-  claim Cursor<RowKey>.decode(cursor.encode(listing), listing) == cursor
-}
-
-// In a longer key, the first part that differs decides, in its own direction.
-pub type ThreePartKey = (Ascending<Text>, Descending<Int>, Ascending<Int>)
-pub type FourPartKey = (Descending<Int>, Descending<Text>, Ascending<Int>, Descending<Int>)
-
-pub proof fn three_parts_sort_in_turn(a: ThreePartKey, b: ThreePartKey) {
-  claim a.precedes(b)
-    == if a.0 != b.0 {
-      a.0.value < b.0.value
-    } else if a.1 != b.1 {
-      a.1.value > b.1.value
-    } else {
-      a.2.value < b.2.value
-    }
-}
-
-pub proof fn four_parts_sort_in_turn(a: FourPartKey, b: FourPartKey) {
-  claim a.precedes(b)
-    == if a.0 != b.0 {
-      a.0.value > b.0.value
-    } else if a.1 != b.1 {
-      a.1.value > b.1.value
-    } else if a.2 != b.2 {
-      a.2.value < b.2.value
-    } else {
-      a.3.value > b.3.value
-    }
-}
-
-pub proof fn longer_tokens_read_back(
-  three: Cursor<ThreePartKey>,
-  four: Cursor<FourPartKey>,
-  listing: Str,
-) {
-  claim Cursor<ThreePartKey>.decode(three.encode(listing), listing) == three
-  claim Cursor<FourPartKey>.decode(four.encode(listing), listing) == four
 }

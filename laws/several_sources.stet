@@ -1,17 +1,6 @@
-// Laws about pages and walks through several sources, for the same sample listing.
+// Laws about pages and walks through several sources.
 
 part of proved
-
-// The rows of a source are `histories[source][n]` at the nth fetch from any of them, so anything
-// may change between two fetches. The nth answer has at most `caps[n]` rows, if there are caps.
-// Each last state, and the last cap, last for good.
-pub type Sources { histories: List<History>, caps: List<Count>, fetches: Size = 0 }
-  claim every history in @histories { history.size > 0 }
-  claim every history in @histories {
-    every state in history { is_ordered(:forward, state) }
-  }
-
-pub type History = List<List<Row>>
 
 // The two ways to get a page. A scan gets one answer for each number, which picks one of the
 // requests that it shows, and is then finished. So it may be answered in any order, and stop early.
@@ -54,18 +43,6 @@ pub fn get_merged_page(
     :page => call_merged_page(pager, settings.filter, direction, cursor, edit sources)
     :scan(picks) => run_merged_scan(pager, settings.filter, picks, direction, cursor, edit sources)
   }
-}
-
-fn Sources.fetch(edit self, source: Size, request: Request<RowKey>) -> List<Row> {
-  claim identical(@histories, old @histories) and identical(@caps, old @caps)
-  claim is_ordered(request.direction, result)
-    and every row in result { request.covers(key_of(row)) }
-  claim is_correct(@histories, @caps.size == 0, source, request, result)
-
-  now = @fetches
-  @fetches += 1
-  history = @histories[source]
-  answer(request, history[min(now, history.size - 1)], cap_at(@caps, now))
 }
 
 // Walks from a cursor, and gets a page in each of these ways. So it may stop at any page. The rows

@@ -74,11 +74,6 @@ spec fn keeps_promise(fills_answers: Bool, caps: [Count]) -> Bool {
   if fills_answers { caps.size == 0 }
 }
 
-spec fn work_left(scan: Scan<Row, RowKey>, source: [Row]) -> Int {
-  if scan.is_exhausted { return 0 }
-  1 + source.count(row => is_ahead(scan.position(), scan.direction, key_of(row)))
-}
-
 // The order is strict, so no two rows have the same key.
 spec fn is_ordered(direction: Direction, rows: [Row]) -> Bool {
   every i in 0..rows.size {
