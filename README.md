@@ -4,7 +4,7 @@ Pages forward and backward through any ordered source, or [several as one](#seve
 
 Add it to a program with `stet add PATH_TO_THIS_FOLDER local/keyset`.
 
-```stet
+```stet name=one_source
 import local/keyset { Ascending, Cursor, Descending, Pager }
 
 data Order { id: Int, cents: Int, is_paid: Bool }
@@ -52,7 +52,7 @@ Making a pager may copy the arguments that its functions carry, and getting a pa
 
 `pager.page(direction, cursor, fetch)` calls your closure for each request, and passes its failures on. To make the requests yourself, use a scan, which you can `finish` early, such as at a deadline:
 
-```stet
+```stet name=scan
 var scan = pager.scan(:forward, cursor)
 while scan.request() is some(request) { scan.supply(request.select(orders, largest_first)) }
 page = scan.finish()
@@ -80,7 +80,7 @@ Each answer is checked at run time, and fails with `BadAnswer` if its rows are o
 ## In SQL
 On Postgres, the key above needs this index, on columns that are `NOT NULL`. One on `(cents DESC, id)` won't do.
 
-```sql
+```sql name=postgres_index
 CREATE INDEX orders_by_key ON orders ((~cents), id);
 ```
 
@@ -101,11 +101,11 @@ Comparing the whole key at once lets Postgres start reading at the bound, but al
 
 **On SQLite,** that SQL gives the right rows, but reads the index from its start. For late pages to be cheap there, ask for the bound's ties and the rows beyond them separately:
 
-```sql
+```sql name=sqlite_index
 CREATE INDEX orders_by_key ON orders (cents DESC, id ASC);
 ```
 
-```sql
+```sql name=sqlite_query
 SELECT * FROM (
   SELECT * FROM orders WHERE cents = $1 AND id > $2 ORDER BY cents DESC, id ASC LIMIT $3
 ) AS tied
@@ -141,7 +141,7 @@ A cursor or a token works with either kind of pager.
 ## Several sources
 Any pager can page through several sources as one, such as a live table and its archive. They share its key, filter, sizes, ceiling and promise of `fills_answers`, so only make the promise if they all keep it. You say how many there are for each page, and your closure is given a source's number, from 0, with each request.
 
-```stet
+```stet name=several_sources
 import local/keyset { Ascending, Cursor, Pager }
 
 data Order { id: Int, is_paid: Bool }
@@ -167,7 +167,7 @@ fn main() {
 
 To make the requests yourself, use a merged scan. `requests()` has all that are due and still unanswered, so you can send them at once, and supply their answers in any order. No order is slow, but each call of `requests()` takes time in proportion to the number that it lists. If you `finish` early, the page has all that the accepted answers settle.
 
-```stet
+```stet name=merged_scan
 var scan = pager.merged_scan(:forward, cursor, 2)
 loop {
   requests = scan.requests()
@@ -217,7 +217,7 @@ Nothing checks those rules. **A bad order can lose rows with no warning.** It ca
 
 This order for floats is Postgres's: NaN comes after every number, all NaNs tie, and so do the two zeros. `is Bytes` lets it go in a token. For the largest first, swap `@value` and `other.value`.
 
-```stet
+```stet name=float_order
 import bytes { Bytes }
 import local/keyset { Ascending, Cursor, Pager, SortKey }
 

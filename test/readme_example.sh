@@ -7,10 +7,16 @@ program=$(mktemp -d)
 trap 'rm -rf "$program"' EXIT
 cd "$program"
 
-# Prints the nth block of Stet in README.md.
+# Prints the block in README.md that opens with "```stet name=$1".
 example() {
-  awk -v n="$1" '/^```/ { inside = ($0 == "```stet" && ++seen == n); next } inside' \
-    "$package/README.md"
+  awk -v fence="\`\`\`stet name=$1" '/^```/ { inside = ($0 == fence); next } inside' \
+    "$package/README.md" | grep '' || { echo "README.md has no example named $1" >&2; return 1; }
+}
+
+# Prints the first example, with the second in place of the line that gets its page.
+with_scan() {
+  example "$2" | sed 's/^./    &/' > scan
+  example "$1" | sed -e '/ page = pager\./{r scan' -e 'd;}'
 }
 
 expect_output() {
@@ -22,27 +28,23 @@ stet new . tool empty > /dev/null
 stet add "$package" local/keyset > added 2>&1 || { cat added; exit 1; }
 if grep 'unproved guard' added; then exit 1; fi
 
-example 1 > src/main.stet
+example one_source > src/main.stet
 stet prove
 expect_output '[1, 2, 4, 5]' '[7, 8]'
 
-# The second example stands in for the first one's call of `pager.page`.
-example 2 | sed 's/^/    /' > scan
-example 1 | sed -e '/page = pager\.page(/{r scan' -e 'd;}' > src/main.stet
+with_scan one_source scan > src/main.stet
 grep -q 'scan\.finish()' src/main.stet
 expect_output '[1, 2, 4, 5]' '[7, 8]'
 
-example 3 > src/main.stet
+example several_sources > src/main.stet
 stet prove
 expect_output '[1, 2, 3, 5]' '[6, 7, 8]'
 
-# The fourth stands in for the third one's call of `pager.merged_page`.
-example 4 | sed 's/^./    &/' > scan
-example 3 | sed -e '/page = pager\.merged_page(/{r scan' -e 'd;}' > src/main.stet
+with_scan several_sources merged_scan > src/main.stet
 grep -q 'scan\.finish()' src/main.stet
 expect_output '[1, 2, 3, 5]' '[6, 7, 8]'
 
-example 5 > src/main.stet
+example float_order > src/main.stet
 stet prove
 expect_output '[3, 4]' '[5, 1]' '[2]'
 

@@ -13,7 +13,19 @@ from collections import namedtuple
 from pathlib import Path
 
 README = (Path(__file__).resolve().parents[1] / "README.md").read_text()
-INDEX, UNION_INDEX, UNION = re.findall(r"^```sql\n(.*?)^```", README, re.M | re.S)
+
+
+def sql_block(name):
+    """Returns the block in README.md that opens with "```sql name=NAME"."""
+    found = re.search(rf"^```sql name={name}\n(.*?)^```", README, re.M | re.S)
+    if not found:
+        raise SystemExit(f"README.md has no SQL named {name}")
+    return found[1]
+
+
+INDEX = sql_block("postgres_index")
+UNION_INDEX = sql_block("sqlite_index")
+UNION = sql_block("sqlite_query")
 ORDER_COUNT = 200_000
 LIMIT = 21
 
