@@ -307,7 +307,7 @@ A *correct* source has no two rows with one key, and answers as `request.select`
 - The costs in [Sizes for many sources](#sizes-for-many-sources) (test/readme_costs.stet). For evenly dealt sources, that a batch size above the share takes one request to each for a page, and that a page wastes at most one answer from each.
 - That a page allocates no more when the key or the filter carries a lot of data.
 - The token's format, tokens for other types of key, and refusing bad tokens.
-- The SQL above, for the key of two parts, on tables of 200,000 orders (test/readme_sql.py). Both forms give the right rows on SQLite. On Postgres, the first does too, and reads fewer than 100 rows for a limit of 21. On SQLite, the second takes a bounded number of steps. The script needs Python, and skips Postgres if that isn't installed.
+- The SQL above, for the key of two parts, on tables of 200,000 orders (test/readme_sql.py). Both forms give the right rows on SQLite. On Postgres, the first does too, and reads fewer than 100 rows for a limit of 21. On SQLite, the second takes a bounded number of steps. The script needs Python, and Postgres is skipped if that isn't installed.
 - That the log viewer's walk and polls show each matching line once, however the log's text is cut into pieces.
 - That the order for floats ranks every kind of float as described, and that walks and polls by it show each item once, through tokens.
 - That another program can add the package and run the examples above (test/readme_example.sh).

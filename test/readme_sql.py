@@ -1,13 +1,14 @@
-#!/usr/bin/env python3
-"""Runs README.md's SQL and index on SQLite and Postgres, and checks each request's rows and cost."""
+"""Runs README.md's SQL and index on a database, and checks each request's rows and cost.
+
+Its argument is "sqlite" or "postgres". It's run by sql_on_sqlite.sh and sql_on_postgres.sh.
+"""
 import json
 import os
 import random
 import re
-import shutil
 import sqlite3
 import subprocess
-import tempfile
+import sys
 from bisect import bisect_left, bisect_right
 from collections import namedtuple
 from pathlib import Path
@@ -196,29 +197,13 @@ def check_postgres(cents, cases):
             yield f"Postgres, {cents}: {request} read {read} rows"
 
 
-def expect_no_faults(check):
+def main(database):
+    check = {"sqlite": check_sqlite, "postgres": check_postgres}[database]
     tables = [*known_cases(), *drawn_cases()]
     faults = [fault for cents, cases in tables for fault in check(cents, cases)]
     if faults:
         raise SystemExit("\n".join([*faults[:10], f"{len(faults)} faults in all"]))
 
 
-def rerun_with_postgres():
-    """The package has no database, so this runs as the script of a new program that has one."""
-    with tempfile.TemporaryDirectory() as program:
-        for command in "stet new . tool empty", "stet add sql":
-            subprocess.run(command.split(), cwd=program, check=True, capture_output=True)
-        os.mkdir(f"{program}/test")
-        shutil.copy(__file__, f"{program}/test/on_postgres.py")
-        shutil.copy("README.md", program)
-        raise SystemExit(subprocess.call(["stet", "test", "--scripts"], cwd=program))
-
-
-if Path(__file__).name == "on_postgres.py":
-    expect_no_faults(check_postgres)
-else:
-    expect_no_faults(check_sqlite)
-    if shutil.which("postgres") and shutil.which("psql"):
-        rerun_with_postgres()
-    else:
-        Path(os.environ["SKIP_FILE"]).write_text("SQLite passed, but Postgres isn't on the PATH")
+if __name__ == "__main__":
+    main(sys.argv[1])

@@ -1,0 +1,3 @@
+#!/bin/sh
+# Checks README.md's SQL on SQLite.
+exec python3 test/readme_sql.py sqlite
