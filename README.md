@@ -97,7 +97,16 @@ Answer with `SELECT * FROM orders WHERE … ORDER BY … LIMIT …`, where `$1` 
 
 Comparing the whole key at once lets Postgres start reading at the bound, but all of its parts have to run the same way. So `~cents` turns the descending one around: it's `-cents - 1`, and can't overflow. The inner `SELECT` hides the price from the planner, which might otherwise guess that few rows are left, and read and sort them all.
 
-**For a key of more parts,** list them all, in the key's order, in the index, on both sides of the comparison and in the `ORDER BY`. Turn each descending one around, with `~` for an integer or `-` for a decimal. For example, with an ascending shop first, the index is on `(shop, (~cents), id)`, and forward, excluding is `(shop, ~cents, id) > ($1, (SELECT ~CAST($2 AS bigint)), $3)`. If a descending part is a time, a text or a float, turn the ascending parts around instead, and swap forward with backward.
+**For a key of more parts,** list them all, in the key's order, in the index, on both sides of the comparison and in the `ORDER BY`. Turn each descending one around, with `~` for an integer or `-` for a decimal. If a descending part is a time, a text or a float, turn the ascending parts around instead, and swap forward with backward. For example, with an ascending shop first, these are the index and the statement for forward, excluding:
+
+```sql name=shop_index
+CREATE INDEX orders_by_shop ON orders (shop, (~cents), id);
+```
+
+```sql name=shop_query
+SELECT * FROM orders WHERE (shop, ~cents, id) > ($1, (SELECT ~CAST($2 AS bigint)), $3)
+ORDER BY shop, ~cents, id LIMIT $4
+```
 
 **On SQLite,** that SQL gives the right rows, but reads the index from its start. For late pages to be cheap there, ask for the bound's ties and the rows beyond them separately:
 

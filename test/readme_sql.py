@@ -27,10 +27,12 @@ def sql_block(name):
 INDEX = sql_block("postgres_index")
 UNION_INDEX = sql_block("sqlite_index")
 UNION = sql_block("sqlite_query")
+SHOP_INDEX = sql_block("shop_index")
+SHOP_QUERY = sql_block("shop_query")
 ORDER_COUNT = 200_000
 LIMIT = 21
 
-# `key` has the bound's cents and id, or nothing if the request is unbounded.
+# `key` has the parts of the bound's key, or nothing if the request is unbounded.
 Request = namedtuple("Request", "direction bound key")
 
 
@@ -57,10 +59,12 @@ def union_query(request):
 def setup(cents, index):
     return f"""
         DROP TABLE IF EXISTS orders;
-        CREATE TABLE orders (id bigint PRIMARY KEY, cents bigint NOT NULL, is_paid boolean);
+        CREATE TABLE orders (
+          id bigint PRIMARY KEY, shop bigint NOT NULL, cents bigint NOT NULL, is_paid boolean
+        );
         WITH RECURSIVE ids (id) AS (
           SELECT CAST(1 AS bigint) UNION ALL SELECT id + 1 FROM ids WHERE id < {ORDER_COUNT}
-        ) INSERT INTO orders SELECT id, {cents}, true FROM ids;
+        ) INSERT INTO orders SELECT id, id % 3, {cents}, true FROM ids;
         {index}
         ANALYZE orders;
     """
@@ -123,6 +127,13 @@ def known_cases():
         Request("forward", "excluding", (2, 199_993)): [199_998, *range(4, 100, 5)],
     }
 
+
+# Requests by README.md's key with an ascending shop first, and the ids that they should get.
+SHOP_CENTS = "id * 7919 % 5"
+SHOP_CASES = {
+    Request("forward", "excluding", (1, 2, 100_003)): [*range(100_018, 100_319, 15)],
+    Request("forward", "excluding", (1, 0, 199_975)): [199_990, *range(11, 297, 15)],
+}
 
 # Ways to price the orders. A plan may suit one and not another, so some of these mislead the planner.
 PRICINGS = [
@@ -188,8 +199,8 @@ def check_sqlite(cents, cases):
                 yield f"SQLite's union_query, {cents}: {request} took {steps} steps"
 
 
-def check_postgres(cents, cases):
-    answers = ask_postgres(setup(cents, INDEX), table_query, cases)
+def check_postgres(cents, cases, index=INDEX, query=table_query):
+    answers = ask_postgres(setup(cents, index), query, cases)
     for request, (ids, read) in zip(cases, answers, strict=True):
         if ids != cases[request]:
             yield f"Postgres, {cents}: {request} gave {ids}"
@@ -201,6 +212,8 @@ def main(database):
     check = {"sqlite": check_sqlite, "postgres": check_postgres}[database]
     tables = [*known_cases(), *drawn_cases()]
     faults = [fault for cents, cases in tables for fault in check(cents, cases)]
+    if database == "postgres":
+        faults += check_postgres(SHOP_CENTS, SHOP_CASES, SHOP_INDEX, lambda _: SHOP_QUERY)
     if faults:
         raise SystemExit("\n".join([*faults[:10], f"{len(faults)} faults in all"]))
 
