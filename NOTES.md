@@ -25,10 +25,8 @@ These hold of what I copy from README.md and the demos:
 ## Other rules
 - Cursors move past the rows that the filter rejected, so a page's edge may be beyond its last item.
 - If the filter's answer for an item changes during a walk, the one that counts is the one when the walk moves past the item. A match that doesn't fit on a page is fetched and judged again for the next.
-- A scan's request spends one of the budget when its answer is accepted, so a caller that keeps retrying after refusals is never stopped. `pager.page` and `pager.merged_page` fail at the first refusal.
 - Both edges of an empty source's page from `:outside` are `:outside`, so polling in either direction finds whatever is added.
 - A scan that's finished before it has moved past a row has its cursor as both edges. If that's `:outside`, `previous()` or `next()` offers only the way on.
 - An answer may have more rows than the request's limit.
 - If two copies of an item spell its key differently, a cursor, or a request for more, has the spelling of the copy that counts.
-- An item whose key changes during a walk may be missed, or seen again under its new key.
-- A token's checksum has 32 bits, and covers the listing's name and the cursor.
+- A token's checksum has 32 bits, and covers the listing's name and the cursor. So two listings whose names have the same checksum, such as "plumless" and "buckeroo", accept each other's tokens.

@@ -1,8 +1,11 @@
 # keyset
 
-Pages forward and backward through any ordered source, or [several as one](#several-sources), by remembering the key at each page's edge. It refills pages that a filter leaves short, and holds its place while items are inserted and deleted. It does no I/O: it says which range to fetch, and you hand it the rows.
+This package pages forward and backward through any ordered source, such as a table or a log, or through several as one. It remembers the key at each page's edge, so it holds its place while items are inserted and deleted, and it refills pages that a filter leaves short. It does no I/O: it says which range to fetch, and you hand it the rows.
 
-Add it to a program with `stet add PATH_TO_THIS_FOLDER local/keyset`.
+If your source answers correctly, a walk from page to page shows each matching item once, so long as the item stays and keeps its key. [What's proved](#whats-proved) says how far that's proved, and [How rows can be lost](#how-rows-can-be-lost) says what's up to you.
+
+## Paging through a source
+Add the package to a program with `stet add PATH_TO_THIS_FOLDER local/keyset`. This program shows a shop's paid orders, with the largest first:
 
 ```stet name=one_source
 import local/keyset { Ascending, Cursor, Descending, Pager }
@@ -32,25 +35,34 @@ fn main() {
 }
 ```
 
-demo/orders.stet pages a shop's order history, and demo/log_viewer.stet scrolls through a growing log.
+For longer examples, demo/orders.stet pages an order history, and demo/log_viewer.stet scrolls through a growing log.
 
-## Keys
-A key is an `Ascending` or `Descending` value, or a tuple of two to four keys. Nest tuples for more. The values can be integers, texts, Decimals, times, UUIDs and so on. For an optional column, use two parts, such as `Ascending(due is none), Ascending(due else 0)`. For floats or a collation, write [an order of your own](#an-order-of-your-own). The key has to order items exactly as the source does, and texts are compared by their bytes.
+### Keys
+A key is an `Ascending` or `Descending` value, or a tuple of two to four keys. Nest tuples for more. The values can be integers, texts, Decimals, times, UUIDs and so on. For an optional column, use two parts, such as `Ascending(due is none), Ascending(due else 0)`.
 
-## Pagers
-| Argument of `Pager(…)` | What it is |
+The key has to order items exactly as the source does, and texts are compared by their bytes. If your source ignores case, for example, a walk may go well for some pages and then be refused. For such a collation, or for floats, write [an order of your own](#an-order-of-your-own).
+
+### Pagers
+Only the first two arguments of `Pager(…)` are required.
+
+| Argument | What it is |
 |-|-|
 | `key_of` | A named function that returns an item's key. |
 | `page_size` | The most items on a page. |
-| `filter` | Optional. A named function that returns true for the items to keep. It can carry arguments, as in `mentions(_, word)`. |
-| `batch_size` | Optional. The rows that each request asks for, by default `page_size + 1`. With a ceiling, this is where requests start. |
-| `max_fetches` | Optional. The most requests for one page. Without it, a selective filter may scan the whole source. |
-| `fills_answers` | Optional, and false by default. Your promise that the source only gives fewer rows than the limit when it has no more. See [Short answers](#short-answers). |
-| `batch_ceiling` | Optional. A page's requests double each time it's refilled, up to this many rows. See [Growing requests](#growing-requests). |
+| `filter` | A named function that returns true for the items to keep. It can carry arguments, as in `mentions(_, word)`. |
+| `batch_size` | The rows that a request asks for, by default `page_size + 1`. |
+| `max_fetches` | Each page's budget of requests. Without one, a selective filter may scan the whole source, or never stop if it keeps growing. |
+| `fills_answers` | Your promise about [short answers](#short-answers). It's false by default. |
+| `batch_ceiling` | The most rows that a page's [requests may grow](#growing-requests) to. |
 
 Making a pager may copy the arguments that its functions carry, and getting a page never does. So if they're large, make one pager for the whole walk. A pager can't be a `const`, so have a function return it.
 
-`pager.page(direction, cursor, fetch)` calls your closure for each request, and passes its failures on. To make the requests yourself, use a scan, which you can `finish` early, such as at a deadline:
+### Answering a request
+`pager.page(direction, cursor, fetch)` calls your closure for each request, and passes its failures on. A request has a `direction`, a `bound` (`:unbounded`, `:including(key)` or `:excluding(key)`) and a `limit`. Return the first `limit` rows from the bound, in the order that the walk comes to them, so a backward answer is in reverse sort order. You may stop sooner, so long as you leave none out on the way and give at least one if there is any. `request.select` gives a full answer from a sorted list. For a database, see [In SQL](#in-sql).
+
+An answer is refused if its rows are out of range, out of order or tied, and the call then fails with `BadAnswer`.
+
+To make the requests yourself, use a scan, which you can `finish` early, such as at a deadline:
 
 ```stet name=scan
 var scan = pager.scan(:forward, cursor)
@@ -58,8 +70,10 @@ while scan.request() is some(request) { scan.supply(request.select(orders, large
 page = scan.finish()
 ```
 
-## Cursors and pages
-A cursor is a gap in the order, and leads either way: `:before(key)`, `:after(key)`, or `:outside`, from which `:forward` gives the first page and `:backward` the last. You can make one to jump to any key.
+In a scan, a refused answer leaves the request due and spends no budget, so limit your own retries. Supplying rows when there's no request panics, so if a request and its retry both come back, supply only one of them.
+
+### Pages and cursors
+A cursor is a gap in the order, and leads either way. It's `:before(key)`, `:after(key)`, or `:outside`, from which `:forward` gives the first page and `:backward` the last. You can make one to jump to any key.
 
 | A page's | What it is |
 |-|-|
@@ -68,14 +82,33 @@ A cursor is a gap in the order, and leads either way: `:before(key)`, `:after(ke
 | `end`, `start` | The same cursors, even at an end. Poll from them for items that are added later. If a scan from `:outside` was finished before it had an answer from every source, both lead to the whole source, so get that page again first. |
 | `is_cut_short` | The budget ran out, or the scan was finished early. The page may be empty, so **end a walk when there's no cursor, and not when there are no items.** |
 
-**A poll never judges a passed row again,** even one that the filter rejected. The package can't tell that a row is unfinished, so **a log's source has to hand over only whole lines.** If it hands over "job 2: ER", no poll will show the "job 2: ERROR" that it becomes. Hold back whatever follows the last newline, as `LogReader` does in demo/log_viewer.stet.
+### Tokens
+`cursor.encode(listing)` returns a URL-safe token, which works with any pager and any sources for that key. `Cursor<K>.decode(token, listing)` fails with `BadToken` if it's damaged, was made for another listing, or has `Ascending` in place of `Descending` or the reverse. It can't tell apart types that are written alike, such as `Decimal(2)` and `Decimal(3)`, or two `SortKey`s of your own with the same fields. So **rename the listing whenever its key changes.**
 
-`cursor.encode(listing)` returns a URL-safe token. `Cursor<K>.decode(token, listing)` fails with `BadToken` if it's damaged, was made for another listing, or has `Ascending` in place of `Descending` or the reverse. It can't tell apart types that are written alike, such as `Decimal(2)` and `Decimal(3)`, or two `SortKey`s of your own with the same fields. So **rename the listing whenever its key changes.** A token is neither signed nor secret, and it may hold the key of a row that the filter rejected. So enforce access in the source, and not in the filter.
+A token is neither signed nor secret, and it may hold the key of a row that the filter rejected. So enforce access in the source, and not in the filter.
 
-## Answering a request
-A request has a `direction`, a `bound` (`:unbounded`, `:including(key)` or `:excluding(key)`) and a `limit`. Return the first `limit` rows from the bound, in the order that the walk comes to them, so a backward answer is in reverse sort order. You may stop sooner, so long as you leave none out on the way and give at least one if there is any. `request.select` gives a full answer from a sorted list. For a database, see [In SQL](#in-sql).
+## How rows can be lost
+The package can't see any of these, so **each can lose rows with no warning.**
 
-Each answer is checked at run time, and fails with `BadAnswer` if its rows are out of range, out of order or tied. That can't catch a row that the source left out, or a tie that falls between two answers. In both cases the walk misses a row, with no warning.
+- **The key isn't unique.** A tie inside one answer is refused, but one that falls between two answers skips a row. End the key with a unique part, such as an id.
+- **An answer leaves a row out, or is empty too soon.** An empty answer is always taken for the end. If your source can come back with nothing while it still has rows, as after a timeout, ask it again yourself or fail.
+- **The promise of `fills_answers` is false.** It has to hold for every source, and for every limit up to the ceiling. If a source stops at 100 rows, a first page of 100 passes for the last. That source keeps the promise for pages of 20, but not with a ceiling of 1,000, since its 100 rows for a request of 168 pass for its end. Keep every limit within the source's cap, or don't make the promise.
+- **An item's key changes during a walk.** It may be missed, or be shown again under its new key.
+- **A row is added behind the cursor,** as by a source that's slower than the others. No poll finds it.
+- **A row is handed over before it's finished.** A poll never judges a passed row again, even one that the filter rejected. If a log hands over "job 2: ER", no poll will show the "job 2: ERROR" that it becomes. So hand over only whole lines, and hold back whatever follows the last newline, as `LogReader` does in demo/log_viewer.stet.
+- **Two sources have different items with the same key.** Only one is shown. So for two servers' logs, make the server part of the key.
+- **An item moves between sources while a page is being fetched.** It may be missed, even if it's copied before it's deleted.
+- **An order of your own breaks [its rules](#an-order-of-your-own),** as a plain `<` on floats does.
+
+## Short answers
+By default, only an empty answer ends a source. It may give a different number of rows each time, and if the page has room and budget left, it's asked again from where it stopped. Every request counts against `max_fetches`, including the one that comes back empty. A full page never costs another request just to learn whether it's the last, so it may lead to an empty last page.
+
+Pass `fills_answers: true` to promise that your source only gives fewer than `limit` rows when it has no more, as a database's `LIMIT` and `request.select` do. A short answer then ends the source, which usually saves the extra request and the empty last page. Don't pass it for a source that may stop at a cap of its own, at so many bytes or at the end of a file.
+
+## Growing requests
+Give a `batch_ceiling` if requests are costly and your filter's matches may be rare. With a filter that keeps one row in 1,000, a page of 20 takes 953 requests, and with `batch_ceiling: 1000` it takes 25. Unlike a large `batch_size`, a ceiling fetches no extra rows for a page that its first answer fills. With one source, choose the most rows that you'd want in one answer. **With many sources, a high ceiling can fetch 22 times the rows and save no requests,** so see [Sizes for many sources](#sizes-for-many-sources) first.
+
+Every page's first request to a source asks for the batch size. Each later one has twice the limit of the last request that was answered, by any source, before it fell due. That goes on up to the ceiling, however many rows the answers have. For pages of 3 and a ceiling of 100, the limits are 4, 8, 16, 32, 64, 100, 100 and so on. A refused answer grows nothing, and nor does a ceiling that's no higher than the batch size. A request spends one of `max_fetches` whatever its limit, so the same budget can fetch many more rows.
 
 ## In SQL
 On Postgres, the key above needs this index, on columns that are `NOT NULL`. One on `(cents DESC, id)` won't do.
@@ -127,28 +160,8 @@ ORDER BY cents DESC, id ASC LIMIT $3
 
 That's forward, excluding. For `:including`, compare the id with `>=`. For `:unbounded`, select from `orders` with just the last line. Backward, swap `<` with `>`, and `ASC` with `DESC`. A key of more parts has a branch for each, in which the earlier parts equal the bound's and that part is beyond it. This also gives the right rows on Postgres, for a key that can't be made to run one way, but there its planner may read many more than the limit.
 
-## Short answers
-**An empty answer is always taken for the end.** So if your source can come back with nothing while it still has rows, as after a timeout, ask it again yourself or fail.
-
-By default, nothing else is. A source may give a different number of rows each time, and if the page has room and budget left, it's asked again from where it stopped. Every request counts against `max_fetches`, including the one that comes back empty. A full page never costs another request just to learn whether it's the last, so it may lead to an empty last page.
-
-**Pass `fills_answers: true` if your source only gives fewer than `limit` rows when it has no more,** as a database's `LIMIT` and `request.select` do. A short answer then ends the walk, which usually saves the extra request and the empty last page. Don't pass it for a source that may stop at a cap of its own, at so many bytes or at the end of a file. **A false promise loses rows with no warning:** with a cap of 100 and pages of 100, the first page passes for the last, and the rest are never shown.
-
-A cursor or a token works with either kind of pager.
-
-## Growing requests
-**Give a `batch_ceiling` if requests are costly and your filter's matches may be rare.** With a filter that keeps one row in 1,000, a page of 20 takes 953 requests, and with `batch_ceiling: 1000` it takes 25. Unlike a large `batch_size`, a ceiling fetches no extra rows for a page that its first answer fills. With one source, choose the most rows that you'd want in one answer. **With many sources, a high ceiling can fetch 22 times the rows and save no requests,** so see [Sizes for many sources](#sizes-for-many-sources) first.
-
-- A page's first request to a source asks for the batch size. Every page starts there again.
-- Each later request has twice the limit of the one that was answered last, up to the ceiling, however many rows that answer had. For pages of 3 and a ceiling of 100, the limits are 4, 8, 16, 32, 64, 100, 100 and so on. A ceiling that's no higher than the batch size changes nothing.
-- With several sources, the last answer may be any source's. A request's limit is set when it falls due, so requests that are due together have the same one, whichever you answer first.
-- A request spends one of `max_fetches`, whatever its limit, so the same budget can fetch many more rows. A refused answer grows nothing.
-- A cursor or a token works with a ceiling or without.
-
-**With `fills_answers: true`, the promise has to hold for every limit up to the ceiling.** A source that stops at 100 rows keeps it for pages of 20, but not with a ceiling of 1,000. Its 100 rows for a request of 168 pass for its end, and **the rest are lost with no warning.** Keep the ceiling within the source's cap, or don't make the promise.
-
 ## Several sources
-Any pager can page through several sources as one, such as a live table and its archive. They share its key, filter, sizes, ceiling and promise of `fills_answers`, so only make the promise if they all keep it. You say how many there are for each page, and your closure is given a source's number, from 0, with each request.
+Any pager can page through several sources as one, such as a live table and its archive, and they share all of its settings. You say how many there are for each page, and your closure is given a source's number, from 0, with each request.
 
 ```stet name=several_sources
 import local/keyset { Ascending, Cursor, Pager }
@@ -174,7 +187,13 @@ fn main() {
 }
 ```
 
-To make the requests yourself, use a merged scan. `requests()` has all that are due and still unanswered, so you can send them at once, and supply their answers in any order. No order is slow, but each call of `requests()` takes time in proportion to the number that it lists. If you `finish` early, the page has all that the accepted answers settle.
+- **Rows with the same key are one item.** The copy in the lowest-numbered source counts, and the filter judges only that copy.
+- **Pages and cursors are the usual ones,** and still work after you add, remove or reorder sources, or go back to `pager.page`. A page is at the end once every source has ended and no row is left over. With no sources, it's empty and at the end.
+- **Every page first asks every source.** The walk only moves past a key when each of them has ended or answered that far. A source is asked again, from where it stopped, once the walk has passed all of its last answer and the page still has room. Requests that fall due together have the same limit, and `merged_page` sends them lowest source first.
+- **`max_fetches` counts the requests to all the sources.** If more are due than it has left, the lowest sources get them. If it's smaller than the number of sources, `merged_page` and `merged_scan` fail with `BudgetTooSmall` before any request.
+- **A refused answer** fails with `BadSourceAnswer { source, problem }`, whose `problem` is the `BadAnswer`.
+
+To make the requests yourself, use a merged scan. `requests()` lists all that are due and unanswered, so you can send them at once, and supply their answers in any order. Supplying a source that it doesn't list panics. Each call takes time in proportion to the number that it lists, so with many sources, don't call it after every answer. If you `finish` early, the page has all that the accepted answers settle.
 
 ```stet name=merged_scan
 var scan = pager.merged_scan(:forward, cursor, 2)
@@ -187,19 +206,10 @@ loop {
 page = scan.finish()
 ```
 
-- **Rows with the same key are one item.** The copy in the lowest-numbered source counts, and the filter judges only that copy. So if rows from different sources are different items, as the lines of two servers' logs are, make the server part of the key.
-- **Pages, cursors and tokens are the usual ones,** and still work after you add, remove or reorder sources, or go back to `pager.page`. A page is at the end once every source has ended and no row is left over. With no sources, it's empty and at the end.
-- **A page first asks every source.** The walk only moves past a key when each of them has ended or answered that far. A source is asked again, from where it stopped, once the walk has passed all of its last answer and the page still has room. `merged_page` sends requests that are due together lowest source first.
-- **`max_fetches` counts the requests to all the sources.** If more are due than it has left, the lowest sources get them. If it's smaller than the number of sources, `merged_page` and `merged_scan` fail with `BudgetTooSmall` before any request.
-- **A refused answer** fails with `BadSourceAnswer { source, problem }`, whose `problem` is the `BadAnswer`. In a scan, that request is still due.
-
-It has these limits:
-- Every page asks every source, and keeps one answer from each in memory. With a ceiling, each of those may be that large, and larger answers take longer per row to merge. Rows that it doesn't get to are fetched again for the next page.
-- An item that moves between sources while a page is being fetched may be missed.
-- A poll doesn't find a row that a slow source adds behind the cursor.
-
 ### Sizes for many sources
-A page may waste most of its last answer from every source. And since a refill to any source doubles the limit, one page's requests to many sources soon reach the ceiling. So go by a source's *share*, which is how many of its rows a page passes. If the sources are evenly interleaved, that's the page size, times the rows for each match, divided by the number of sources.
+A page keeps one answer from each source in memory, and larger answers take longer per row to merge. It may waste most of each, since rows that it doesn't get to are fetched again for the next page. And since a refill to any source doubles the limit, one page's requests to many sources soon reach the ceiling.
+
+So go by a source's *share*, which is how many of its rows a page passes. If the sources are evenly interleaved, that's the page size, times the rows for each match, divided by the number of sources.
 
 - **If you know the share, set `batch_size` a little above it, and give no ceiling.** A page then asks each source about once, which is the least that it can.
 - **If the share varies, keep the ceiling near its usual value,** so that a page wastes at most about as many rows as it passes. A ceiling saves few requests unless the share is several times the batch size, so otherwise leave it out.
@@ -222,7 +232,7 @@ Any type can be a key, or a part of one, if you give it a line for `SortKey`. Tw
 - It agrees with the source's order, ties included.
 - If you use tokens, a key that comes back from one ties with the key that went in.
 
-Nothing checks those rules. **A bad order can lose rows with no warning.** It can also repeat them, keep a walk from ending, or get a correct answer refused. A plain `<` on floats is one, since NaN then ties with every number, and a walk may end just before the NaNs.
+Nothing checks those rules. Besides losing rows, a bad order can repeat them, keep a walk from ending, or get a correct answer refused. With a plain `<` on floats, NaN ties with every number, and a walk may end just before the NaNs.
 
 This order for floats is Postgres's: NaN comes after every number, all NaNs tie, and so do the two zeros. `is Bytes` lets it go in a token. For the largest first, swap `@value` and `other.value`.
 
@@ -259,66 +269,36 @@ fn main() {
 ```
 
 ## What's proved
-The laws in proved.stet are about a sample listing, whose key is a descending and an ascending integer. They hold with any filter or none, for any sizes, ceiling and budget given to `Pager(…)`, with `fills_answers` or without, in either direction and from any cursor. Each page may come from `pager.page`, or from a scan that's finished at any point.
+The laws in proved.stet and laws/ are about a sample listing, whose key is a descending and an ascending integer. They hold for any filter, sizes, ceiling and budget, with `fills_answers` or without, in either direction, from any cursor and, unless a line says otherwise, for one source or several. Each page may come from one call, or from a scan that's answered in any order and finished at any point.
 
 A *correct* source has no two rows with one key, and answers as `request.select` does. Unless you promised `fills_answers`, it may also cut any answer short, to one row or more.
 
-**However a correct source changes between fetches:**
-- Wherever a walk stops, it has seen no key twice or out of order, and nothing that didn't match, was never there or was behind its first cursor. Going on can't lead to a key that it has seen.
-- A walk skips no item ahead of its first cursor that stays present, keeps its key and keeps matching. Such an item has been seen or is still to come, so by the last page it has been seen.
-- A page's way back leads to every key behind its cursor, and neither edge leads to the page's own items. There's a way back unless the cursor was `:outside`.
-- A poll from a page's `end` reaches any key that's beyond both the page's cursor and every row that the source has had. So does a poll backward from its `start`.
+**However correct sources change between fetches:**
+- A walk shows no key twice or out of order, and nothing that didn't match, was never there or was behind its first cursor. If a source has a key throughout, no copy from a higher-numbered source is shown.
+- A walk skips no item ahead of its first cursor that stays in one source, keeps its key and keeps matching, so long as any copies in lower-numbered sources match too.
+- A page moves past a row or reaches the end, unless its scan is finished with fewer answers than there are sources.
+- A page has a way back unless its cursor was `:outside`, and that leads to every key behind the cursor. Going outward from either edge leads to none of the page's own items.
+- With one source, a poll from either edge reaches any key that's beyond both the page's cursor and every row that the source has had.
 - No answer is refused.
 
-**On a correct source that doesn't change:**
-- The joined pages are exactly the matches between the first cursor and where the walk stopped. From `:outside` to the last page, that's the whole filtered source.
-- A whole walk shows the same items with a ceiling as without.
-- Any page, and the whole walks each way from `previous()` and `next()`, add up to the filtered source.
-- A walk takes at most one page more than the source has rows, so long as no scan is finished before its first fetch.
+**If correct sources don't change:**
+- The joined pages are exactly the matches between the first cursor and where the walk stopped, taking each key's copy from the lowest-numbered source. So a whole walk shows the same items with a ceiling as without.
+- With one source, any page and the whole walks each way from it add up to all the matches. A walk takes at most one page more than there are rows, if no scan is finished before its first fetch.
 
-**Whatever the source answers:**
-- A page takes no more fetches than `max_fetches`, not counting a scan's refused answers, and has no more than `page_size` items.
-- A page is only short if it's the walk's last or was cut short. It's only cut short once its whole budget is spent, or if you finish its scan early.
-- Without the promise, a page is the walk's last just when its latest answer was empty. With the promise, it's only the last if that answer had fewer rows than were asked for, and such an answer always ends the walk if the page isn't full.
-- No request's limit is below the batch size (`batch_size`, or else `page_size + 1`), or above both that and the ceiling. With no ceiling, it's the batch size, and your own proofs can rely on that, as test/no_ceiling.stet's do.
-- A scan's first request asks for the batch size, and each accepted answer doubles the limit, as far as the ceiling allows.
-- `supply` refuses just the answers that are out of range, out of order or tied, and a refusal changes nothing.
-- Getting a page has only one panic, the one for calling `supply` while there's no request. That nothing else sets it off is only tested, with one source or several. Your own key, filter and fetch functions aren't covered.
+**Whatever the sources answer:**
+- A page has at most `page_size` items, and takes at most `max_fetches` fetches, not counting a scan's refused answers. A budget is refused just when it's smaller than the number of sources, and before any fetch.
+- A page is only short if it's the walk's last or was cut short. It's only cut short once its budget is spent, or if you finish its scan early.
+- With one source and no promise, a page is the walk's last just when its latest answer was empty. With the promise, it's only the last if that answer was short of its limit, and such an answer always ends the walk if the page isn't full.
+- No request's limit is below the batch size, or above both that and the ceiling. In a scan, it starts at the batch size, and doubles as far as the ceiling allows just when all the sources that were due have answered. With no ceiling, your own proofs can rely on a fixed limit, as test/no_ceiling.stet's do.
+- `supply` refuses just the answers that are out of range, out of order or tied, which it checks on every call. A refusal changes nothing, and in a merged scan it names its source.
+- `pager.page` and a scan's calls have only one panic, the one for supplying rows that weren't asked for. Your own key, filter and fetch functions aren't covered.
 
-**Tokens:** a cursor comes back from its token. That's proved for the sample key, and for one key of three parts and one of four that each have a text. Those two are also proved to sort by the first part that differs.
+A cursor comes back from its token. That's proved for the sample key, and for one key of three parts and one of four that each have a text. Those two are also proved to sort by the first part that differs.
 
-**With several sources,** the laws in laws/several_sources.stet hold for the same listing and pagers, and any number of sources. Each page may come from `merged_page`, or from a scan that's answered in any order and finished at any point. Unless a line says otherwise, each source is correct, and may change between any two fetches.
-- Wherever a walk stops, it has seen no key twice or out of order, and nothing that didn't match, was never there or was behind its first cursor. If a source has a key for the whole walk, no copy from a higher-numbered source is shown.
-- A walk skips no item ahead of its first cursor that stays in one source, keeps its key and keeps matching, so long as any copies in lower-numbered sources match too.
-- If no source changes, the joined pages are exactly the matches between the first cursor and where the walk stopped, in order, taking each key's copy from the lowest-numbered source. So a whole walk shows the same items with a ceiling as without.
-- A page moves past a row or reaches the end, unless its scan is finished with fewer answers than there are sources. Its way back leads to every key behind its cursor, and neither edge leads to its own items.
-- No correct answer is refused.
-- Whatever the sources answer, a page takes no more fetches than `max_fetches`, not counting a scan's refused answers, and has no more than `page_size` items. It's only short if it's the walk's last or was cut short, and only cut short once its budget is spent or you finish its scan early. A budget is refused just when it's smaller than the number of sources, and before any fetch.
-- Every request's limit has the same bounds as with one source. A scan's first requests ask for the batch size, and the limit doubles, as far as the ceiling allows, just when all the sources that were due have answered.
-- `supply` refuses just the answers that are out of range, out of order or tied. A refusal names its source, and changes nothing.
-- A scan's calls have only one panic, the one for supplying a source that has no request.
-
-**Only tested:**
-- Whole walks by other types of key. They're compared with a model, through tokens, for keys of three and four parts with texts, Bools and times, and for a nested key with a `SortKey` of the user's own.
-- Walks whose answers have more rows than the limit.
-- That with the promise, a full page is known to be at the end if its latest answer was short and all of its matches fit.
-- That a call of `pager.page` returns. The same loop, written out with a scan, is proved to end on a source that doesn't change. With no budget, a source that keeps growing can keep it going. The two loops that `stet add` says may not end are those of `pager.page` and `merged_page`.
-- That the limits of `pager.page` and `merged_page` double just as their scans' do. For those two calls, only the bounds are proved.
-- That `pager.page` passes on a `BadAnswer` or your own failure, and which problem and row a `BadAnswer` names.
-- With several sources, these are compared with a model, for an integer key and for one with a `SortKey` of the user's own:
-  - Which requests are due and in what order, and so that a page never fetches a row twice from a source.
-  - That a scan gives the same page as `merged_page` in any order of answering, and has all that its answers settle when it's finished early.
-  - That a page is marked as the end as soon as every source has ended and no row is left over.
-  - That a list of one source gives the same requests and pages as `pager.page`.
-- That `merged_page` returns without a panic, and passes on a refusal or your own failure. That a token still works after the sources change, and that a poll finds new rows.
-- Merges of a million rows, from 2 sources and from 200,000 (test/large_merges.stet).
-- That a scan of 200,000 sources takes under a second, in each of five orders of answering (test/answer_order.stet).
-- The costs in [Sizes for many sources](#sizes-for-many-sources) (test/readme_costs.stet). For evenly dealt sources, that a batch size above the share takes one request to each for a page, and that a page wastes at most one answer from each.
-- That a page allocates no more when the key or the filter carries a lot of data.
-- The token's format, tokens for other types of key, and refusing bad tokens.
-- The SQL above, for the key of two parts, on tables of 200,000 orders (test/readme_sql.py). Both forms give the right rows on SQLite. On Postgres, the first does too, and reads fewer than 100 rows for a limit of 21. On SQLite, the second takes a bounded number of steps. The script needs Python, and Postgres is skipped if that isn't installed.
-- That the log viewer's walk and polls show each matching line once, however the log's text is cut into pieces.
-- That the order for floats ranks every kind of float as described, and that walks and polls by it show each item once, through tokens.
-- That another program can add the package and run the examples above (test/readme_example.sh).
-
-**Checked at run time:** the range and order of each answer, and that `supply` is only called while there's a request, for that source if there are several. That's the package's one `panic`. Nothing checks that your source leaves no row out or keeps the promise of `fills_answers`, or that a `SortKey` of your own is a consistent order.
+## What's only tested
+- Walks by other types of key are compared with a model, through tokens, and so are walks whose answers have more rows than the limit. The order for floats and the log viewer have tests of their own.
+- With several sources, a model checks which requests are due and in what order, that the order of answering makes no difference, what a scan that's finished early has, and when a page is marked as the end. Other tests cover polls, changing the list of sources, and that a list of one source behaves as `pager.page` does.
+- It's only tested that `pager.page` and `merged_page` return, don't set off the package's panic, double their limits as scans do, and pass failures on. Theirs are the two loops that `stet add` says may not end. It's also only tested that `merged_page` has no other panic, and that a scan doesn't panic when you answer its requests.
+- Tests show which problem and row a `BadAnswer` names, and that with the promise a full page can be known to be the last. They also pin the token's format, and show that bad tokens are refused.
+- Costs are only tested. A page allocates no more when its key or filter carries a lot of data. Scripts in test/ merge a million rows, answer 200,000 sources in under a second in each of five orders, and check the figures in [Sizes for many sources](#sizes-for-many-sources).
+- A script runs this page's examples in a new program, and another runs its SQL on 200,000 orders. For the key of two parts, both forms give the right rows on SQLite, where the second takes a bounded number of steps. On Postgres, the first form and two requests by the shop's key give the right rows, and read fewer than 100 for a limit of 21. The other advice on longer keys isn't tested, and Postgres is skipped where it isn't installed.
