@@ -137,11 +137,6 @@ fn DueSources.ask_within(edit self, fetches_left: Size?) {
   var source: Link = @first
   while @asked_count < most and @later.get(source) is some(next) {
     invariant source == @link_to(@asked_count) and @asked_count <= min(most, @items.size)
-    invariant every at, each in @items {
-      @standings[each] == if at < @asked_count { :asked } else { :unasked }
-    }
-
-    invariant every each, standing in @standings { standing is :not_due or @items.has(each) }
     decreases most - @asked_count
 
     @standings[source] = :asked

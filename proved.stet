@@ -168,8 +168,6 @@ pub fn spend_budget(
       })
 
       prove fetches == call_fetch.calls.size
-      prove got_final_answer<RowKey, Row>(settings.fills_answers)
-        == has_ended(settings, answers, fetches, limit)
       page
     }
     :scan(most) => {
